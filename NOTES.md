@@ -1,0 +1,16 @@
+# Notes
+
+## Open questions
+- **How far is "far beyond the record's length"?** We say more than four times as long. So the spec's own example, fifty years from ten, carries the warning.
+- **How few episodes are "too few"?** We say under 30. A caller may choose another number, down to 3.
+- **Are two high readings that are exactly one quiet gap apart in one episode?** We say yes. With daily readings and a gap of three days, it then takes three quiet days to end an episode.
+- **What if the shape never stops changing?** We use the lowest threshold that no higher one contradicts, which may be the highest with enough episodes, and put a warning on every level. Refusing would leave a planner with nothing.
+
+## Rules that must always hold
+1. Each reading above the threshold belongs to exactly one episode, and only a quiet gap separates two episodes.
+2. An episode counts once, by its peak, however long it lasts.
+3. A threshold that leaves too few episodes is never chosen.
+4. The chosen threshold is the lowest at which the shape has stopped changing, and the evidence shows it.
+5. A rarer level is never lower than a commoner one.
+6. A level far beyond the record's length carries a warning.
+7. An interval holds its estimate, and holds the true level about as often as it says.
