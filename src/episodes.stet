@@ -1,0 +1,94 @@
+// Groups the readings above a threshold into episodes, so that one storm or one busy week counts
+// once.
+
+pub data Reading { time: Moment, value: F64 }
+
+// A run of readings above a threshold. `start` and `end` are the times of its first and last, and
+// `peak` is its highest, or the earliest of those that tie.
+pub data Episode { start: Moment, end: Moment, peak: Reading }
+
+pub fn Episode.covers(self, time: Moment) -> Bool { @start <= time <= @end }
+
+pub spec fn is_in_time_order(readings: [Reading]) -> Bool {
+  every later in 0..readings.size {
+    every earlier in 0..later { readings[earlier].time <= readings[later].time }
+  }
+}
+
+// Returns the episodes in time order. One ends when more than `quiet_gap` passes with no reading
+// above the threshold.
+pub fn above(readings: [Reading], threshold: F64, quiet_gap: Duration) -> List<Episode> {
+  proved require is_in_time_order(readings)
+  require quiet_gap >= 0s
+
+  claim are_apart(result, quiet_gap)
+  claim every reading in readings {
+    if reading.value > threshold {
+      any episode in result { holds(episode, reading) }
+    }
+  }
+
+  claim every episode in result { is_made_from(episode, readings, threshold) }
+  claim every episode in result { is_unbroken(episode, readings, threshold, quiet_gap) }
+
+  var found = List<Episode>()
+  for at, reading in readings {
+    invariant are_apart(found, quiet_gap)
+    invariant every episode in found { at > 0 and episode.end <= readings[at - 1].time }
+    invariant every seen in readings[..at] {
+      if seen.value > threshold {
+        any episode in found { holds(episode, seen) }
+      }
+    }
+
+    invariant every episode in found { is_made_from(episode, readings, threshold) }
+    invariant every episode in found { is_unbroken(episode, readings, threshold, quiet_gap) }
+
+    if not (reading.value > threshold) { continue }
+    if edit found.last() is some(current) and reading.time - current.end <= quiet_gap {
+      current.end = reading.time
+      if reading.value > current.peak.value { current.peak = reading }
+    } else {
+      found.push(Episode { start: reading.time, end: reading.time, peak: reading })
+    }
+  }
+
+  found
+}
+
+// The reading falls within the episode, and is no higher than its peak.
+pub spec fn holds(episode: Episode, reading: Reading) -> Bool {
+  episode.start <= reading.time <= episode.end and reading.value <= episode.peak.value
+}
+
+// More than a quiet gap lies between any two episodes, so no reading can be in both.
+pub spec fn are_apart(episodes: [Episode], quiet_gap: Duration) -> Bool {
+  every later in 0..episodes.size {
+    every earlier in 0..later { episodes[later].start - episodes[earlier].end > quiet_gap }
+  }
+}
+
+// The episode's peak, start and end are all real readings above the threshold.
+pub spec fn is_made_from(episode: Episode, readings: [Reading], threshold: F64) -> Bool {
+  episode.start <= episode.peak.time <= episode.end
+    and episode.peak.value > threshold
+    and (any reading in readings { reading == episode.peak })
+    and (any reading in readings { reading.value > threshold and reading.time == episode.start })
+    and (any reading in readings { reading.value > threshold and reading.time == episode.end })
+}
+
+// No quiet gap lies inside the episode: each high reading after its start closely follows another.
+pub spec fn is_unbroken(
+  episode: Episode,
+  readings: [Reading],
+  threshold: F64,
+  quiet_gap: Duration,
+) -> Bool {
+  every reading in readings {
+    if reading.value > threshold and episode.start < reading.time <= episode.end {
+      any earlier in readings {
+        earlier.value > threshold and 0s < reading.time - earlier.time <= quiet_gap
+      }
+    }
+  }
+}
