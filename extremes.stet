@@ -3,6 +3,8 @@
 pub module
 
 import ./src/episodes
+import ./src/tail
 
 pub type Reading = episodes.Reading
 pub type Episode = episodes.Episode
+pub type Tail = tail.Tail

@@ -1,0 +1,71 @@
+// A generalized Pareto tail, which relates how high a level is to how rarely it's passed.
+
+// Episodes pass `threshold` at a steady rate, and a peak is more than x above it with probability
+// (1 + shape * x / scale) ^ (-1 / shape). A negative shape means that peaks have a ceiling, and a
+// positive one that the tail is heavy.
+pub data Tail { threshold: F64, scale: F64, shape: F64, episodes_per_year: F64 }
+
+// Returns the mean number of years between episodes that pass `level`, which is infinite from the
+// tail's ceiling up. The tail only describes levels at or above its threshold.
+pub fn Tail.return_period(self, level: F64) -> F64 {
+  excess = (level - @threshold) / @scale
+  if @shape * excess <= -1.0 { return F64.infinity() }
+  rarity = if @shape == 0.0 { excess } else { (@shape * excess).log1p() / @shape }
+  rarity.exp() / @episodes_per_year
+}
+
+// Returns the level that's passed once in `years` on average. That's the threshold if episodes are
+// rarer than that, and infinity if it's too large for a float.
+//
+// There's a formula for it, but nothing promises that its rounding keeps levels in order. Bisection
+// does: two searches take the same steps until they part, and then the rarer one goes up.
+pub fn Tail.level(self, years: F64) -> F64 {
+  require @threshold.is_finite()
+
+  claim result >= @threshold
+
+  F64.from_ordered_bits(@bisect(years, @threshold.ordered_bits(), F64.infinity().ordered_bits()))
+}
+
+// Searches the floats from `low` to `high`, each of which is given by its `ordered_bits`.
+fn Tail.bisect(self, years: F64, low: u64, high: u64) -> u64 {
+  require low <= high
+  decreases high - low
+
+  claim low <= result <= high
+
+  if low == high { return low }
+  middle = low + (high - low) / 2
+  if @return_period(F64.from_ordered_bits(middle)) >= years {
+    @bisect(years, low, middle)
+  } else {
+    @bisect(years, middle + 1, high)
+  }
+}
+
+pub proof fn rarer_is_never_lower(tail: Tail, commoner: F64, rarer: F64) {
+  require tail.threshold.is_finite() and commoner <= rarer
+
+  claim tail.level(commoner) <= tail.level(rarer)
+
+  bisection_keeps_order(
+    tail,
+    commoner,
+    rarer,
+    tail.threshold.ordered_bits(),
+    F64.infinity().ordered_bits(),
+  )
+}
+
+proof fn bisection_keeps_order(tail: Tail, commoner: F64, rarer: F64, low: u64, high: u64) {
+  require commoner <= rarer and low <= high
+  decreases high - low
+
+  claim tail.bisect(commoner, low, high) <= tail.bisect(rarer, low, high)
+
+  if low < high {
+    middle = low + (high - low) / 2
+    bisection_keeps_order(tail, commoner, rarer, low, middle)
+    bisection_keeps_order(tail, commoner, rarer, middle + 1, high)
+  }
+}
