@@ -1,0 +1,46 @@
+// Finds where a function of one number is highest.
+
+pub data Point { at: F64, height: F64 }
+
+const golden_section = 0.381966011250105
+
+// These narrow a bracket by about 1e-9, past which a smooth top is flat to within rounding.
+const climbing_steps = 44
+
+// Returns the top of each hill that shows at the `knots`, which ascend. The function may return
+// minus infinity where it isn't defined.
+pub fn summits(knots: [F64], height_at: fn(F64) -> F64) -> List<Point> {
+  points = knots.map(at => Point { at, height: height_at(at) })
+  var found = List<Point>()
+  for index, point in points {
+    edge = Point { at: point.at, height: -F64.infinity() }
+    left = points.get(index - 1) else edge
+    right = points.get(index + 1) else edge
+    if point.height > left.height and point.height >= right.height {
+      found.push(climb(point, left.at, right.at, height_at))
+    }
+  }
+
+  found
+}
+
+// Returns the height of the highest summit, or minus infinity if the function is defined at no
+// knot.
+pub fn highest(knots: [F64], height_at: fn(F64) -> F64) -> F64 {
+  summits(knots, height_at).map(summit => summit.height).max() else -F64.infinity()
+}
+
+// A golden-section search. It only compares probes with the best point so far, and never with each
+// other, so it can't get lost where the function isn't defined.
+fn climb(start: Point, from: F64, to: F64, height_at: fn(F64) -> F64) -> Point {
+  var best = start, low = from, high = to
+  for _ in 0..climbing_steps {
+    far_end = if high - best.at > best.at - low { high } else { low }
+    at = best.at + (far_end - best.at) * golden_section
+    var other = Point { at, height: height_at(at) }
+    if other.height > best.height { swap(edit best, edit other) }
+    if other.at < best.at { low = other.at } else { high = other.at }
+  }
+
+  best
+}

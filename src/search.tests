@@ -1,0 +1,17 @@
+test "each hill's top is found" {
+  tops = summits([-2.0, -0.8, 0.1, 1.3, 2.0], x => -(x * x - 1.0).powi(2))
+  expect tops.size == 2
+  expect tops[0].at.is_near(-1.0, 1e-8) and tops[1].at.is_near(1.0, 1e-8)
+}
+
+test "a top may be at either end" {
+  expect highest([0.0, 1.0, 2.0], x => x) == 2.0
+  expect highest([0.0, 1.0, 2.0], x => -x) == 0.0
+}
+
+test "a top is found at the edge of a narrow range where the function is defined" {
+  top = highest([0.0, 1.0, 2.0], x => if 0.999 < x < 1.002 { x } else { -F64.infinity() })
+  expect top.is_near(1.002, 1e-8)
+}
+
+expect highest([0.0, 1.0], _ => -F64.infinity()) == -F64.infinity()
