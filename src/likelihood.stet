@@ -1,4 +1,5 @@
-// Fits a generalized Pareto tail to peaks by maximum likelihood.
+// Fits a generalized Pareto tail to peaks by maximum likelihood, and finds profile-likelihood
+// intervals for its shape and its levels.
 //
 // It uses Grimshaw's reduction. Among the tails that share a ratio of shape to scale, one pass over
 // the peaks gives the likelihood of them all, so only that ratio has to be searched.
@@ -10,6 +11,11 @@ import ./tail { Tail }
 // the unit. Every bend gives a tail that reaches the largest peak. These are densest around the
 // exponential tail at 0, and run from a ceiling within 1e-12 of that peak to the end of the floats.
 const bends: List<F64> = List.filled_by(57, step => (F64(step - 20) / 5.0).sinh())
+const last_bend = bends[bends.size - 1]
+
+pub data Interval { low: F64, high: F64 }
+
+pub fn Interval.has(self, value: F64) -> Bool { @low <= value <= @high }
 
 pub type Fit {
   pub readonly tail: Tail,
@@ -38,7 +44,7 @@ pub fn fit(peaks: [F64], threshold: F64, record_years: F64) -> Fit? {
 
   summits = search.summits(bends, bend => Family(excesses, bend).best_likelihood())
   best = try summits.max_by(summit => summit.height)
-  if best.at == bends.last() { return none }
+  if best.at == last_bend { return none }
 
   family = Family(excesses, best.at)
   shrink = family.best_shrink()
@@ -54,6 +60,75 @@ pub fn fit(peaks: [F64], threshold: F64, record_years: F64) -> Fit? {
     summits: summits.map(summit => summit.at),
     likelihood: best.height,
   }
+}
+
+pub fn Fit.shape_interval(self, confidence: F64) -> Interval {
+  @interval(@tail.shape, confidence, (family, budget, side) => family.furthest_shape(budget, side))
+}
+
+// This allows for doubt about the rate of episodes, as well as about the scale and the shape.
+pub fn Fit.level_interval(self, years: F64, confidence: F64) -> Interval {
+  claim result.low <= @tail.level(years) <= result.high
+
+  rarity = @tail.episodes_per_year.ln() + years.ln()
+  @interval(@tail.level(years), confidence, (family, budget, side) => {
+    @tail.threshold + @unit * family.furthest_excess(rarity, budget, side)
+  })
+}
+
+table Side | sign: F64 {
+  lower    | -1.0
+  upper    | 1.0
+}
+
+// Returns the range of a quantity over the tails that a likelihood-ratio test doesn't reject.
+// `furthest` gives its extreme within one family, for a budget of log-likelihood to lose.
+fn Fit.interval(
+  self,
+  estimate: F64,
+  confidence: F64,
+  furthest: fn(Family, F64, Side) -> F64,
+) -> Interval {
+  claim if not estimate.is_nan() { result.low <= estimate <= result.high }
+
+  cutoff = @likelihood - allowed_loss(confidence) / F64(@excesses.size)
+
+  // If plausible tails run past the end of the search, then no end that it found could be trusted.
+  if Family(@excesses, last_bend).best_likelihood() >= cutoff {
+    return Interval { low: -F64.infinity(), high: F64.infinity() }
+  }
+
+  // The fitted tail is plausible too, which keeps rounding from leaving it out of a tiny interval.
+  Interval {
+    low: min(estimate, @interval_end(cutoff, :lower, furthest)),
+    high: max(estimate, @interval_end(cutoff, :upper, furthest)),
+  }
+}
+
+fn Fit.interval_end(self, cutoff: F64, side: Side, furthest: fn(Family, F64, Side) -> F64) -> F64 {
+  // With many peaks, the plausible bends around a summit may all lie between two of the usual ones.
+  var knots = (bends + @summits).sorted()
+  knots.dedup()
+
+  height = search.highest(knots, bend => {
+    family = Family(@excesses, bend)
+    if family.best_likelihood() < cutoff { return -F64.infinity() }
+    side.sign * furthest(family, family.free_likelihood - cutoff, side)
+  })
+
+  side.sign * height
+}
+
+// Half the chi-squared quantile with one degree of freedom, which is x squared where erf(x) is the
+// confidence.
+fn allowed_loss(confidence: F64) -> F64 {
+  var low = 0.0, high = 6.0  // erf(6) rounds to 1.
+  for _ in 0..60 {
+    middle = (low + high) / 2.0
+    if middle.erfc() > 1.0 - confidence { low = middle } else { high = middle }
+  }
+
+  high * high
 }
 
 // The tails whose shape is `ratio` times their scale. The likeliest has `free_scale` and
@@ -84,5 +159,48 @@ fn Family.least_shrink(self) -> F64 {
 fn Family.best_shrink(self) -> F64 { max(@least_shrink(), 0.0) }
 fn Family.best_likelihood(self) -> F64 { @free_likelihood - loss(@best_shrink()) }
 
-// How much log-likelihood a shrink costs.
+// The shrinks that lose at most `budget`.
+fn Family.shrinks(self, budget: F64) -> Interval {
+  Interval {
+    low: max(shift_losing(budget, :lower), @least_shrink()),
+    high: shift_losing(budget, :upper),
+  }
+}
+
+fn Family.furthest_shape(self, budget: F64, side: Side) -> F64 {
+  shrinks = @shrinks(budget)
+  @shape(if side.sign * @ratio > 0.0 { shrinks.low } else { shrinks.high })
+}
+
+// `rarity` is the log of how many episodes the fitted rate expects in the return period. Within a
+// family, the excess rises with scale times rarity, so this finds the best way to split the budget
+// between moving the scale and moving the rate.
+fn Family.furthest_excess(self, rarity: F64, budget: F64, side: Side) -> F64 {
+  shrinks = @shrinks(budget)
+  knots = [shrinks.low, (shrinks.low + shrinks.high) / 2.0, shrinks.high]
+  height = search.highest(knots, shrink => {
+    side.sign * @scale(shrink) * (rarity + shift_losing(budget - loss(shrink), side))
+  })
+
+  reach = side.sign * height
+  if @ratio == 0.0 { reach } else { (@ratio * reach).expm1() / @ratio }
+}
+
+// How much log-likelihood a shrink costs. The count of episodes is taken to be Poisson, and then a
+// shift in the log of their rate costs just the same.
 fn loss(shift: F64) -> F64 { shift.expm1() - shift }
+
+// Inverts `loss` on one side of zero, by Newton's method.
+fn shift_losing(budget: F64, side: Side) -> F64 {
+  // A budget that has been spent comes out a rounding error to either side of zero.
+  if budget < F64.epsilon() { return 0.0 }
+
+  var shift = side.sign * (2.0 * budget).sqrt()
+  for _ in 0..30 {
+    step = (loss(shift) - budget) / shift.expm1()
+    shift -= step
+    if step.abs() < 1e-9 { break }
+  }
+
+  shift
+}

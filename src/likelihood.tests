@@ -41,3 +41,76 @@ test "there's no fit without a spread of peaks that floats can follow" {
   expect fit([1.0, 2.0, 1e308], -1e308, 1.0) is none
   expect fit([1e-300, 2e-300, 1e300], 0.0, 1.0) is none
 }
+
+test "the allowed loss is half of the chi-squared table's" {
+  expect allowed_loss(0.95).is_near(3.841458821 / 2.0, 1e-9)
+  expect allowed_loss(0.99).is_near(6.634896601 / 2.0, 1e-9)
+}
+
+// The highest value of `f` over shapes from -1 up and a second number from -4 to 4, on a grid that
+// closes in on its best point.
+fn grid_maximum(f: fn(F64, F64) -> F64) -> F64 {
+  var best = -F64.infinity(), center = (1.001, 0.0), step = 0.4
+  for _ in 0..40 {
+    (center_shape, center_other) = center
+    for row in -10..=10 {
+      for column in -10..=10 {
+        shape = max(center_shape + F64(row) * step, -1.0)
+        other = center_other + F64(column) * step
+        height = f(shape, other)
+        if height > best {
+          best = height
+          center = (shape, other)
+        }
+      }
+    }
+
+    step *= 0.7
+  }
+
+  best
+}
+
+test "the textbook profile likelihood has dropped by 1.92 at each end of a shape's interval" {
+  excesses = random_excesses(each(-0.2, 0.0, 0.6), 40, 1)
+  found = fitted(excesses)
+  best = plain_likelihood(excesses, found.tail.scale, found.tail.shape)
+  interval = found.shape_interval(0.95)
+  expect interval.low < found.tail.shape < interval.high
+  for shape in [interval.low, interval.high] {
+    profile = grid_maximum((_, log_scale) => plain_likelihood(excesses, log_scale.exp(), shape))
+    expect (best - profile).is_near(1.920729, 1e-5)
+  }
+}
+
+test "the textbook profile likelihood has dropped by 1.92 at each end of a level's interval" {
+  excesses = random_excesses(each(-0.2, 0.0, 0.6), 40, 1)
+  years = each(1.0, 50.0)
+  found = fitted(excesses)
+  best = plain_likelihood(excesses, found.tail.scale, found.tail.shape) + 40.0 * 4.0.ln() - 40.0
+  interval = found.level_interval(years, 0.95)
+  expect interval.low < found.tail.level(years) < interval.high
+  for level in [interval.low, interval.high] {
+    profile = grid_maximum((shape, log_rate) => {
+      scale = level * shape / ((log_rate.exp() * years).pow(shape) - 1.0)
+      plain_likelihood(excesses, scale, shape) + 40.0 * log_rate - 10.0 * log_rate.exp()
+    })
+
+    expect (best - profile).is_near(1.920729, 1e-5)
+  }
+}
+
+test "a shape's interval stops at -1" {
+  interval = fitted(ideal_excesses(-1.0, 30)).shape_interval(0.95)
+  expect interval.low.is_near(-1.0, 1e-12) and -0.9 < interval.high < -0.5
+}
+
+test "an interval is found when it's narrower than the search's steps" {
+  interval = fitted(ideal_excesses(0.2, 20_000)).shape_interval(0.95)
+  expect (interval.high - interval.low).is_near(2.0 * 1.96 * 1.2 / 20_000.0.sqrt(), 1e-4)
+}
+
+test "an interval that the peaks can't bound is endless" {
+  interval = fitted([1.0, 2.0, 9.0]).level_interval(50.0, 1.0 - 1e-15)
+  expect interval == Interval { low: -F64.infinity(), high: F64.infinity() }
+}

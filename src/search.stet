@@ -10,6 +10,8 @@ const climbing_steps = 44
 // Returns the top of each hill that shows at the `knots`, which ascend. The function may return
 // minus infinity where it isn't defined.
 pub fn summits(knots: [F64], height_at: fn(F64) -> F64) -> List<Point> {
+  claim every summit in result { not summit.height.is_nan() }
+
   points = knots.map(at => Point { at, height: height_at(at) })
   var found = List<Point>()
   for index, point in points {
@@ -27,6 +29,8 @@ pub fn summits(knots: [F64], height_at: fn(F64) -> F64) -> List<Point> {
 // Returns the height of the highest summit, or minus infinity if the function is defined at no
 // knot.
 pub fn highest(knots: [F64], height_at: fn(F64) -> F64) -> F64 {
+  claim not result.is_nan()
+
   summits(knots, height_at).map(summit => summit.height).max() else -F64.infinity()
 }
 
