@@ -1,0 +1,104 @@
+// Chooses among thresholds by where the fitted shape stops changing.
+//
+// If peaks have a generalized Pareto tail above one threshold, they have one of the same shape
+// above every higher threshold. The lowest such threshold is best, since it leaves the most
+// episodes.
+
+import ./figures { number_text }
+import ./likelihood { Interval }
+
+// A fitted shape, and its 95% interval.
+pub data Shape { value: F64, interval: Interval }
+
+// `no_fit` means that the peaks were all equal, or too widely spread for floats.
+pub type Outcome = too_few_episodes | no_fit | fitted(Shape)
+
+// What came of trying one threshold.
+pub data Trial { threshold: F64, episode_count: Size, outcome: Outcome }
+
+// Every threshold that was tried, from the lowest up, and the position of the one that was chosen.
+pub type Evidence { pub readonly trials: List<Trial>, pub readonly chosen: Size }
+  where chosen < trials.size
+
+// Chooses the lowest fitted trial that no higher one contradicts.
+pub fn weigh(trials: [Trial]) -> Evidence? {
+  claim (result is not none) == trials.any(trial => trial.outcome is :fitted(_))
+  claim if result is some(found) {
+    identical(found.trials, trials)
+      and is_steady(trials, found.chosen)
+      and every lower in 0..found.chosen { not is_steady(trials, lower) }
+  }
+
+  var chosen: Size? = none
+  for at, trial in reverse trials {
+    if trial.outcome is :fitted(shape)
+        and not trials[at + 1..].any(higher => higher.rules_out(shape)) {
+      chosen = at
+    }
+  }
+
+  Evidence { trials, chosen: try chosen }
+}
+
+// The trial has a shape, which lies within the interval of every higher trial that has one.
+pub spec fn is_steady(trials: [Trial], at: Int) -> Bool {
+  0 <= at < trials.size
+    and trials[at].outcome is :fitted(shape)
+    and every higher in at + 1..trials.size {
+      if trials[higher].outcome is :fitted(other) {
+        other.interval.low <= shape.value <= other.interval.high
+      }
+    }
+}
+
+// Whether a shape lies outside this trial's interval. A trial with no fit rules nothing out.
+pub fn Trial.rules_out(self, shape: Shape) -> Bool {
+  @outcome is :fitted(own) and not own.interval.has(shape.value)
+}
+
+// Whether the chosen shape was seen to hold up to a threshold that leaves at most half as many
+// episodes. Closer thresholds share most of their peaks, so their agreement says little.
+pub fn Evidence.is_confirmed(self) -> Bool {
+  half = @trials[@chosen].episode_count / 2
+  @trials[@chosen + 1..].any(
+    higher => higher.outcome is :fitted(_) and higher.episode_count <= half
+  )
+}
+
+// A table with a line for each trial.
+pub Evidence is Shown {
+  fn text(self) -> Text {
+    var lines = "   threshold  episodes   shape    95% interval  verdict"
+    for at, trial in @trials {
+      shape = if trial.outcome is :fitted(found) {
+        "{cell(found.value)}{cell(found.interval.low)}{cell(found.interval.high)}"
+      } else {
+        " ".repeat(24)
+      }
+
+      count = "{trial.episode_count}".pad_start(10)
+      lines.add("\n{number_text(trial.threshold).pad_start(12)}{count}{shape}  {@verdict(at)}")
+    }
+
+    lines
+  }
+}
+
+fn cell(number: F64) -> Text { number.to_fixed(3).pad_start(8) }
+
+fn Evidence.verdict(self, at: Size) -> Text {
+  require at < @trials.size
+
+  match @trials[at].outcome {
+    :too_few_episodes => "too few episodes"
+    :no_fit => "no fit"
+    :fitted(shape) => if @trials[at + 1..].first_where(higher => higher.rules_out(shape))
+        is some(higher) {
+      "shape differs at {number_text(higher.threshold)}"
+    } else if at == @chosen {
+      "chosen"
+    } else {
+      "steady"
+    }
+  }
+}

@@ -1,0 +1,40 @@
+fn trial(threshold: F64, episode_count: Size, shape: F64, margin: F64) -> Trial {
+  interval = Interval { low: shape - margin, high: shape + margin }
+  Trial { threshold, episode_count, outcome: :fitted(Shape { value: shape, interval }) }
+}
+
+fn weighed(trials: [Trial]) -> Evidence { weigh(trials) else panic("a trial has a fit") }
+
+const sparse = Trial { threshold: 50.0, episode_count: 9, outcome: :too_few_episodes }
+
+test "the lowest threshold that no higher one contradicts is chosen, and the table says why" {
+  evidence = weighed([
+    trial(10.0, 400, -0.2, 0.1),
+    trial(20.0, 200, -0.1, 0.15),
+    trial(30.0, 100, 0.05, 0.2),
+    Trial { threshold: 40.0, episode_count: 50, outcome: :no_fit },
+    sparse,
+  ])
+
+  expect evidence.chosen == 1 and evidence.is_confirmed()
+  expect "{evidence}" == """
+       threshold  episodes   shape    95% interval  verdict
+          10.000       400  -0.200  -0.300  -0.100  shape differs at 30.000
+          20.000       200  -0.100  -0.250   0.050  chosen
+          30.000       100   0.050  -0.150   0.250  steady
+          40.000        50                          no fit
+          50.000         9                          too few episodes
+    """
+}
+
+test "a shape that never settles leaves the highest fitted threshold, unconfirmed" {
+  evidence = weighed([trial(10.0, 400, 0.0, 0.1), trial(20.0, 100, 0.5, 0.2), sparse])
+  expect evidence.chosen == 1 and not evidence.is_confirmed()
+}
+
+test "agreement between thresholds that share most of their episodes confirms nothing" {
+  evidence = weighed([trial(10.0, 61, 0.0, 0.3), trial(20.0, 31, 0.0, 0.4)])
+  expect evidence.chosen == 0 and not evidence.is_confirmed()
+}
+
+expect weigh([]) is none and weigh([sparse]) is none
