@@ -1,8 +1,4 @@
-fn hour(count: Int) -> Moment { Moment.epoch() + 1h * count }
-
-fn hourly(values: [F64]) -> List<Reading> {
-  List.filled_by(values.size, at => Reading { time: hour(at), value: values[at] })
-}
+import ./samples { hour, hourly }
 
 test "a short dip stays inside an episode, and a long one ends it" {
   readings = hourly([6.0, 1.0, 9.0, 7.0, 1.0, 1.0, 8.0])
