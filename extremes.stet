@@ -1,10 +1,178 @@
-// Estimates once-in-many-years highs from a limited record of readings.
+// Estimates once-in-many-years highs from a limited record of readings, by fitting a generalized
+// Pareto tail to the peaks of its episodes.
 
 pub module
 
 import ./src/episodes
+import ./src/evidence
+import ./src/ladder
+import ./src/likelihood { Fit }
 import ./src/tail
 
 pub type Reading = episodes.Reading
 pub type Episode = episodes.Episode
 pub type Tail = tail.Tail
+pub type Interval = likelihood.Interval
+pub type Evidence = evidence.Evidence
+pub type Trial = evidence.Trial
+pub type Outcome = evidence.Outcome
+pub type Shape = evidence.Shape
+
+// 365.25 days.
+pub const year = 8766h
+
+// This is fixed, so that asking for a wider interval on a level doesn't move the threshold.
+const shape_confidence = 0.95
+
+pub data Options {
+  // A threshold that leaves fewer episodes is never chosen. It has to be at least 3, since two
+  // parameters are fitted.
+  min_episodes: Int = 30,
+
+  // The thresholds to try, in any order. By default, up to 20 are picked from the readings.
+  thresholds: List<F64>? = none,
+
+  // How long the record was kept. By default, that's from the first reading to the last. Set it if
+  // there were outages, or they'll count as quiet time and make the levels too low.
+  record_length: Duration? = none,
+}
+
+pub type Problem =
+  | negative_gap
+  | reading_not_finite(Size)  // Its position in the input.
+  | invalid_min_episodes
+  | invalid_thresholds
+  | invalid_record_length
+  | no_usable_threshold(List<Trial>)
+
+pub Problem is Shown {
+  fn text(self) -> Text {
+    match self {
+      :negative_gap => "the quiet gap is negative"
+      :reading_not_finite(at) => "the reading at index {at} isn't a finite number"
+      :invalid_min_episodes => "min_episodes has to be at least 3"
+      :invalid_thresholds => "thresholds has to be one or more finite numbers"
+      :invalid_record_length => "record_length has to be positive"
+      :no_usable_threshold(trials) if trials.any(trial => trial.outcome is :no_fit) =>
+        "no tail fits the peaks, which are all equal or too widely spread"
+      :no_usable_threshold(trials) => {
+        most = trials.map(trial => trial.episode_count).max() else 0
+        "no threshold leaves as many episodes as min_episodes: the most was {most}"
+      }
+    }
+  }
+}
+
+pub type Analysis {
+  // The episodes above the chosen threshold, in time order.
+  pub readonly episodes: List<Episode>,
+  pub readonly evidence: Evidence,
+  pub readonly record_years: F64,
+  fit: Fit,
+}
+  claim @fit.tail.threshold.is_finite()
+
+// The chosen threshold, and what was fitted above it.
+pub fn Analysis.tail(self) -> Tail { @fit.tail }
+
+// Chooses a threshold and fits the tail above it. The readings may be in any order, and unevenly
+// spaced. An episode ends when more than `quiet_gap` passes with no reading above the threshold.
+pub fn analyze(readings: [Reading], quiet_gap: Duration, options: Options = Options {}) -> Analysis
+    fails Problem {
+  claim if succeeds { result.episodes.size >= options.min_episodes }
+  claim if succeeds { episodes.are_apart(result.episodes, quiet_gap) }
+  claim if succeeds {
+    every reading in readings {
+      if reading.value > result.tail().threshold {
+        any episode in result.episodes { episodes.holds(episode, reading) }
+      }
+    }
+  }
+
+  claim if succeeds {
+    every episode in result.episodes {
+      episodes.is_made_from(episode, readings, result.tail().threshold)
+        and episodes.is_unbroken(episode, readings, result.tail().threshold, quiet_gap)
+    }
+  }
+
+  // The tail is fitted to one peak from each episode, and to nothing else.
+  claim if succeeds {
+    identical(
+      some(result.fit),
+      likelihood.fit(
+        result.episodes.map(episode => episode.peak.value),
+        result.tail().threshold,
+        result.record_years,
+      ),
+    )
+  }
+
+  claim if succeeds {
+    evidence.is_lowest_steady(result.evidence.trials, result.evidence.chosen)
+  }
+
+  claim if succeeds {
+    result.evidence.trials[result.evidence.chosen].threshold == result.tail().threshold
+  }
+
+  check_input(readings, quiet_gap, options)
+  var in_order = copy readings
+  in_order.sort_by_int(reading => reading.time.micros())
+  [first, ..] = in_order else fail :no_usable_threshold([])
+  span = in_order[in_order.size - 1].time - first.time
+  record_years = (options.record_length else span).float_seconds() / year.float_seconds()
+
+  var thresholds =
+    options.thresholds else ladder.thresholds(in_order, quiet_gap, options.min_episodes)
+  thresholds.sort()
+  thresholds.dedup()
+  trials = thresholds.map(threshold => {
+    try_threshold(
+      episodes.above(in_order, threshold, quiet_gap),
+      threshold,
+      record_years,
+      options.min_episodes,
+    )
+  })
+
+  weighed = evidence.weigh(trials) else fail :no_usable_threshold(trials)
+  chosen = trials[weighed.chosen].threshold
+  found = episodes.above(in_order, chosen, quiet_gap)
+  fit = fit_peaks(found, chosen, record_years) else panic("the chosen threshold was fitted before")
+  Analysis { episodes: found, evidence: weighed, record_years, fit }
+}
+
+fn check_input(readings: [Reading], quiet_gap: Duration, options: Options) fails Problem {
+  if quiet_gap < 0s { fail :negative_gap }
+  if options.min_episodes < 3 { fail :invalid_min_episodes }
+  if options.record_length is some(length) and length <= 0s { fail :invalid_record_length }
+  if options.thresholds is some(given)
+      and (given.is_empty() or given.any(threshold => not threshold.is_finite())) {
+    fail :invalid_thresholds
+  }
+
+  if readings.find_where(reading => not reading.value.is_finite()) is some(at) {
+    fail :reading_not_finite(at)
+  }
+}
+
+fn try_threshold(found: [Episode], threshold: F64, record_years: F64, min_episodes: Int) -> Trial {
+  require every episode in found { episode.peak.value > threshold }
+
+  outcome: Outcome = if found.size < min_episodes {
+    :too_few_episodes
+  } else if fit_peaks(found, threshold, record_years) is some(fit) {
+    :fitted(Shape { value: fit.tail.shape, interval: fit.shape_interval(shape_confidence) })
+  } else {
+    :no_fit
+  }
+
+  Trial { threshold, episode_count: found.size, outcome }
+}
+
+fn fit_peaks(found: [Episode], threshold: F64, record_years: F64) -> Fit? {
+  require every episode in found { episode.peak.value > threshold }
+
+  likelihood.fit(found.map(episode => episode.peak.value), threshold, record_years)
+}

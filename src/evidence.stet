@@ -24,15 +24,13 @@ pub type Evidence { pub readonly trials: List<Trial>, pub readonly chosen: Size 
 pub fn weigh(trials: [Trial]) -> Evidence? {
   claim (result is not none) == trials.any(trial => trial.outcome is :fitted(_))
   claim if result is some(found) {
-    identical(found.trials, trials)
-      and is_steady(trials, found.chosen)
-      and every lower in 0..found.chosen { not is_steady(trials, lower) }
+    identical(found.trials, trials) and is_lowest_steady(trials, found.chosen)
   }
 
   var chosen: Size? = none
   for at, trial in reverse trials {
-    if trial.outcome is :fitted(shape)
-        and not trials[at + 1..].any(higher => higher.rules_out(shape)) {
+    if trial.outcome is :fitted(_)
+        and not trials[at + 1..].any(higher => higher.contradicts(trial)) {
       chosen = at
     }
   }
@@ -40,20 +38,38 @@ pub fn weigh(trials: [Trial]) -> Evidence? {
   Evidence { trials, chosen: try chosen }
 }
 
-// The trial has a shape, which lies within the interval of every higher trial that has one.
-pub spec fn is_steady(trials: [Trial], at: Int) -> Bool {
+pub spec fn is_lowest_steady(trials: [Trial], at: Int) -> Bool {
+  is_steady(trials, at) and every lower in 0..at { not is_steady(trials, lower) }
+}
+
+// The trial has a shape, which agrees with that of every higher trial that has one.
+spec fn is_steady(trials: [Trial], at: Int) -> Bool {
   0 <= at < trials.size
     and trials[at].outcome is :fitted(shape)
     and every higher in at + 1..trials.size {
       if trials[higher].outcome is :fitted(other) {
-        other.interval.low <= shape.value <= other.interval.high
+        other.leeway(trials[higher].episode_count, trials[at].episode_count).has(shape.value)
       }
     }
 }
 
-// Whether a shape lies outside this trial's interval. A trial with no fit rules nothing out.
-pub fn Trial.rules_out(self, shape: Shape) -> Bool {
-  @outcome is :fitted(own) and not own.interval.has(shape.value)
+// Whether the two shapes differ by more than chance would explain. A trial with no fit has no say.
+fn Trial.contradicts(self, lower: Trial) -> Bool {
+  @outcome is :fitted(own)
+    and lower.outcome is :fitted(other)
+    and not own.leeway(@episode_count, lower.episode_count).has(other.value)
+}
+
+// Where the shape at another threshold may lie by chance. Fits that share peaks err together, so
+// the variance of their difference is only that of the smaller fit times the share of episodes that
+// it lacks. The whole interval would let a shape that's still drifting pass for steady.
+fn Shape.leeway(self, own_count: Size, other_count: Size) -> Interval {
+  overlap = F64(min(own_count, other_count)) / F64(max(own_count, other_count))
+  narrowing = (1.0 - overlap).sqrt()
+  Interval {
+    low: @value - narrowing * (@value - @interval.low),
+    high: @value + narrowing * (@interval.high - @value),
+  }
 }
 
 // Whether the chosen shape was seen to hold up to a threshold that leaves at most half as many
@@ -89,16 +105,14 @@ fn cell(number: F64) -> Text { number.to_fixed(3).pad_start(8) }
 fn Evidence.verdict(self, at: Size) -> Text {
   require at < @trials.size
 
-  match @trials[at].outcome {
+  trial = @trials[at]
+  if @trials[at + 1..].first_where(higher => higher.contradicts(trial)) is some(higher) {
+    return "shape differs at {number_text(higher.threshold)}"
+  }
+
+  match trial.outcome {
     :too_few_episodes => "too few episodes"
     :no_fit => "no fit"
-    :fitted(shape) => if @trials[at + 1..].first_where(higher => higher.rules_out(shape))
-        is some(higher) {
-      "shape differs at {number_text(higher.threshold)}"
-    } else if at == @chosen {
-      "chosen"
-    } else {
-      "steady"
-    }
+    :fitted(_) => if at == @chosen { "chosen" } else { "steady" }
   }
 }

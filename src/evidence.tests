@@ -11,7 +11,7 @@ test "the lowest threshold that no higher one contradicts is chosen, and the tab
   evidence = weighed([
     trial(10.0, 400, -0.2, 0.1),
     trial(20.0, 200, -0.1, 0.15),
-    trial(30.0, 100, 0.05, 0.2),
+    trial(30.0, 100, 0.02, 0.2),
     Trial { threshold: 40.0, episode_count: 50, outcome: :no_fit },
     sparse,
   ])
@@ -21,7 +21,7 @@ test "the lowest threshold that no higher one contradicts is chosen, and the tab
        threshold  episodes   shape    95% interval  verdict
           10.000       400  -0.200  -0.300  -0.100  shape differs at 30.000
           20.000       200  -0.100  -0.250   0.050  chosen
-          30.000       100   0.050  -0.150   0.250  steady
+          30.000       100   0.020  -0.180   0.220  steady
           40.000        50                          no fit
           50.000         9                          too few episodes
     """
@@ -30,6 +30,13 @@ test "the lowest threshold that no higher one contradicts is chosen, and the tab
 test "a shape that never settles leaves the highest fitted threshold, unconfirmed" {
   evidence = weighed([trial(10.0, 400, 0.0, 0.1), trial(20.0, 100, 0.5, 0.2), sparse])
   expect evidence.chosen == 1 and not evidence.is_confirmed()
+}
+
+test "the more episodes two thresholds share, the closer their shapes have to be" {
+  higher = trial(20.0, 100, 0.0, 0.2)
+  shape = each(-0.1, 0.1)
+  expect weighed([trial(10.0, 200, shape, 0.15), higher]).chosen == 0
+  expect weighed([trial(10.0, 110, shape, 0.19), higher]).chosen == 1
 }
 
 test "agreement between thresholds that share most of their episodes confirms nothing" {

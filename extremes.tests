@@ -1,0 +1,83 @@
+import random
+import ./src/samples { hour, hourly, ideal_excesses, random_excesses }
+
+const ten_years = Options { record_length: year * 10 }
+
+// Each peak becomes a storm of seven hourly readings, with a dip in it and a calm after it.
+fn storms(peaks: [F64]) -> List<Reading> {
+  var values = List<F64>()
+  for peak in peaks {
+    values.extend([peak * 0.9, 0.0, peak, peak * 0.95, 0.0, 0.0, 0.0])
+  }
+
+  hourly(values)
+}
+
+test "a storm counts just as its peak would alone" {
+  peaks = random_excesses(0.1, 200, 1)
+  whole = analyze(storms(peaks), 2h, ten_years)
+  bare = analyze(hourly(peaks), 0s, ten_years)
+  expect whole.tail() == bare.tail() and whole.evidence.trials == bare.evidence.trials
+}
+
+test "a tail that's Pareto all the way down gets the lowest threshold" {
+  shape = each(-0.3, 0.0, 0.4)
+  analysis = analyze(hourly(ideal_excesses(shape, 600)), 0s)
+  expect analysis.evidence.chosen == 0 and analysis.evidence.is_confirmed()
+  expect analysis.episodes.size == 300 and analysis.tail().shape.is_near(shape, 0.02)
+}
+
+test "the first threshold inside the tail is chosen" {
+  // Everyday peaks are spread evenly up to 100, and only those above have a Pareto tail.
+  everyday = List.filled_by(1800, at => 90.0 + F64(at) / 180.0)
+  rare = ideal_excesses(0.1, 200).map(excess => 100.0 + 10.0 * excess)
+  analysis = analyze(hourly(everyday + rare), 0s)
+  expect analysis.evidence.trials.find_where(trial => trial.threshold >= 100.0)
+    == analysis.evidence.chosen
+  expect analysis.tail().shape.is_near(0.1, 0.15) and analysis.evidence.is_confirmed()
+}
+
+test "the order of the readings doesn't matter" {
+  var readings = storms(random_excesses(0.1, 80, 2)), rng = random.new(3)
+  before = analyze(readings, 2h)
+  rng.shuffle(edit readings)
+  expect analyze(readings, 2h) == before
+}
+
+test "the caller's thresholds are tried from the lowest up, and just enough episodes will do" {
+  readings = hourly(ideal_excesses(0.0, 30))
+  analysis = analyze(readings, 0s, Options { thresholds: [0.02, 0.0, 0.0] })
+  expect analysis.evidence.trials.map(trial => trial.episode_count) == [30, 29]
+  expect analysis.evidence.chosen == 0 and analysis.evidence.trials[1].outcome == :too_few_episodes
+}
+
+test "the record lasts from its first reading to its last, unless the caller says otherwise" {
+  readings = hourly(ideal_excesses(0.0, 101))
+  expect analyze(readings, 0s).record_years == 100.0 / 8766.0
+  expect analyze(readings, 0s, ten_years).tail().episodes_per_year == 10.1
+}
+
+fn refusal(readings: [Reading], quiet_gap: Duration) -> Text {
+  _ = analyze(readings, quiet_gap) catch problem { return "{problem}" }
+  "accepted"
+}
+
+test "a record with nothing to fit is refused, with the reason" {
+  too_few = "no threshold leaves as many episodes as min_episodes: the most was"
+  expect refusal([], 0s) == "{too_few} 0"
+  expect refusal(hourly(ideal_excesses(0.0, 29)), 0s) == "{too_few} 29"
+  expect refusal(hourly(ideal_excesses(0.0, 500)), 1h) == "{too_few} 1"
+  expect refusal(hourly(List.filled(50, 7.0)), 0s)
+    == "no tail fits the peaks, which are all equal or too widely spread"
+}
+
+test "bad input is refused" {
+  readings = hourly([1.0, 2.0])
+  bad = each(F64.nan(), F64.infinity(), -F64.infinity())
+  expect analyze(readings, -1us) fails :negative_gap
+  expect analyze(hourly([1.0, bad]), 0s) fails :reading_not_finite(1)
+  expect analyze(readings, 0s, Options { min_episodes: 2 }) fails :invalid_min_episodes
+  expect analyze(readings, 0s, Options { thresholds: [] }) fails :invalid_thresholds
+  expect analyze(readings, 0s, Options { thresholds: [1.0, bad] }) fails :invalid_thresholds
+  expect analyze(readings, 0s, Options { record_length: 0s }) fails :invalid_record_length
+}
