@@ -6,6 +6,7 @@ pub module
 import ./src/episodes
 import ./src/evidence
 import ./src/ladder
+import ./src/levels
 import ./src/likelihood { Fit }
 import ./src/tail
 
@@ -17,12 +18,21 @@ pub type Evidence = evidence.Evidence
 pub type Trial = evidence.Trial
 pub type Outcome = evidence.Outcome
 pub type Shape = evidence.Shape
+pub type Level = levels.Level
+pub type Warning = levels.Warning
+pub type LevelProblem = levels.LevelProblem
 
 // 365.25 days.
 pub const year = 8766h
 
 // This is fixed, so that asking for a wider interval on a level doesn't move the threshold.
 const shape_confidence = 0.95
+
+// A return period of more than this many record lengths is far beyond the record.
+const far_beyond = 4.0
+
+// From this shape down, the theory behind likelihood intervals doesn't hold.
+const irregular_shape = -0.5
 
 pub data Options {
   // A threshold that leaves fewer episodes is never chosen. It has to be at least 3, since two
@@ -141,6 +151,57 @@ pub fn analyze(readings: [Reading], quiet_gap: Duration, options: Options = Opti
   found = episodes.above(in_order, chosen, quiet_gap)
   fit = fit_peaks(found, chosen, record_years) else panic("the chosen threshold was fitted before")
   Analysis { episodes: found, evidence: weighed, record_years, fit }
+}
+
+// Returns the level that one episode passes in `years`, on average, and an interval around it.
+pub fn Analysis.level(self, years: F64, confidence: F64 = 0.95) -> Level fails LevelProblem {
+  claim succeeds
+    == (years.is_finite()
+      and years > 0.0
+      and not (years < @shortest_period())
+      and 0.0 < confidence < 1.0)
+  claim if succeeds { identical(result.value, @tail().level(years)) }
+  claim if succeeds { result.interval.low <= result.value <= result.interval.high }
+  claim if succeeds {
+    result.warnings.has(:far_beyond_record) == (years > 4.0 * @record_years)
+  }
+
+  if not years.is_finite() or years <= 0.0 { fail :invalid_years }
+  if not (0.0 < confidence < 1.0) { fail :invalid_confidence }
+  if years < @shortest_period() { fail :too_common(@shortest_period()) }
+
+  var warnings = List<Warning>()
+  if years > far_beyond * @record_years { warnings.push(:far_beyond_record) }
+  if not @evidence.is_confirmed() { warnings.push(:unconfirmed_threshold) }
+  if @fit.tail.shape <= irregular_shape { warnings.push(:abrupt_ceiling) }
+
+  Level {
+    years,
+    value: @fit.tail.level(years),
+    confidence,
+    interval: @fit.level_interval(years, confidence),
+    warnings,
+  }
+}
+
+// The mean number of years between episodes. A commoner level would be under the threshold, where
+// the tail says nothing.
+pub fn Analysis.shortest_period(self) -> F64 { 1.0 / @fit.tail.episodes_per_year }
+
+pub proof fn rarer_is_never_lower(
+  analysis: Analysis,
+  commoner: F64,
+  rarer: F64,
+  confidences: (F64, F64),
+) {
+  require commoner <= rarer
+
+  claim if analysis.level(commoner, confidences.0) succeeds
+      and analysis.level(rarer, confidences.1) succeeds {
+    analysis.level(commoner, confidences.0).value <= analysis.level(rarer, confidences.1).value
+  }
+
+  tail.rarer_is_never_lower(analysis.fit.tail, commoner, rarer)
 }
 
 fn check_input(readings: [Reading], quiet_gap: Duration, options: Options) fails Problem {

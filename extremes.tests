@@ -1,5 +1,5 @@
 import random
-import ./src/samples { hour, hourly, ideal_excesses, random_excesses }
+import ./src/samples { hour, hourly, ideal_excesses, pareto_excess, random_excesses }
 
 const ten_years = Options { record_length: year * 10 }
 
@@ -80,4 +80,45 @@ test "bad input is refused" {
   expect analyze(readings, 0s, Options { thresholds: [] }) fails :invalid_thresholds
   expect analyze(readings, 0s, Options { thresholds: [1.0, bad] }) fails :invalid_thresholds
   expect analyze(readings, 0s, Options { record_length: 0s }) fails :invalid_record_length
+}
+
+fn ideal_decade(shape: F64, count: Size) -> Analysis {
+  analyze(hourly(ideal_excesses(shape, count)), 0s, ten_years)
+}
+
+test "a level is close to the true one, and more confidence widens its interval" {
+  shape = each(-0.3, 0.0, 0.2)
+  analysis = ideal_decade(shape, 1000)
+  truth = pareto_excess(shape, 1.0 / 5000.0)
+  level = analysis.level(50.0)
+  expect level.value.is_near(truth, truth * 0.02) and level.interval.has(truth)
+
+  wider = analysis.level(50.0, confidence: 0.99).interval
+  expect wider.low < level.interval.low and level.interval.high < wider.high
+}
+
+test "a level is far beyond the record once it's past four times its length" {
+  analysis = ideal_decade(0.0, 200)
+  expect analysis.level(40.0).warnings.is_empty()
+  expect analysis.level(40.001).warnings == [:far_beyond_record]
+  expect "{analysis.level(50.0)}".ends_with("); warning: far beyond the record's length")
+}
+
+test "a record that's too short to show a steady shape says so" {
+  expect ideal_decade(0.0, 45).level(10.0).warnings == [:unconfirmed_threshold]
+}
+
+test "readings from a meter that tops out get a warning" {
+  capped = ideal_excesses(0.0, 400).map(excess => min(excess, 3.0))
+  level = analyze(hourly(capped), 0s, ten_years).level(10.0)
+  expect level.value.is_near(3.0, 0.1) and level.warnings.has(:abrupt_ceiling)
+}
+
+test "a level that can't be given is refused" {
+  analysis = ideal_decade(0.0, 40)
+  expect analysis.level(0.25).value == analysis.tail().threshold
+  expect analysis.level(0.24) fails :too_common(_)
+  expect analysis.shortest_period() == 0.25
+  expect analysis.level(each(0.0, -1.0, F64.nan(), F64.infinity())) fails :invalid_years
+  expect analysis.level(10.0, each(0.0, 1.0, 95.0, F64.nan())) fails :invalid_confidence
 }

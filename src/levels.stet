@@ -1,0 +1,47 @@
+// What a caller gets when it asks for a level, and how that reads.
+
+import ./figures { number_text }
+import ./likelihood { Interval }
+
+// `value` is passed by one episode in `years`, on average. Its text includes its warnings.
+pub data Level {
+  years: F64,
+  value: F64,
+  confidence: F64,
+  interval: Interval,
+  warnings: List<Warning>,
+}
+
+pub table Warning       | message: Str {
+  far_beyond_record     | "far beyond the record's length"
+  unconfirmed_threshold | "the shape wasn't seen to stay steady above the threshold"
+  abrupt_ceiling        | "the peaks stop abruptly, as if capped, so the interval is unreliable"
+}
+
+pub Warning is Shown {
+  fn text(self) -> Text { @message }
+}
+
+pub Level is Shown {
+  fn text(self) -> Text {
+    percent = (@confidence * 100.0).round_to(10)
+    range = "{number_text(@interval.low)} to {number_text(@interval.high)}"
+    var line = "{@years}-year level: {number_text(@value)} ({percent}% interval {range})"
+    for warning in @warnings { line.add("; warning: {warning}") }
+    line
+  }
+}
+
+// `too_common` holds the fewest years that may be asked for.
+pub type LevelProblem = invalid_years | invalid_confidence | too_common(F64)
+
+pub LevelProblem is Shown {
+  fn text(self) -> Text {
+    match self {
+      :invalid_years => "years has to be positive and finite"
+      :invalid_confidence => "confidence has to be above 0 and below 1"
+      :too_common(shortest) =>
+        "that level is under the threshold, which is passed once in {number_text(shortest)} years"
+    }
+  }
+}
