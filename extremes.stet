@@ -174,6 +174,7 @@ pub fn Analysis.level(self, years: F64, confidence: F64 = 0.95) -> Level fails L
   if years > far_beyond * @record_years { warnings.push(:far_beyond_record) }
   if not @evidence.is_confirmed() { warnings.push(:unconfirmed_threshold) }
   if @fit.tail.shape <= irregular_shape { warnings.push(:abrupt_ceiling) }
+  if @has_coarse_peaks() { warnings.push(:coarse_readings) }
 
   Level {
     years,
@@ -182,6 +183,18 @@ pub fn Analysis.level(self, years: F64, confidence: F64 = 0.95) -> Level fails L
     interval: @fit.level_interval(years, confidence),
     warnings,
   }
+}
+
+// Whether the peaks tie, in steps of more than a third of the tail's scale. Rounding that coarse
+// drags the fitted shape down, and so makes levels look safer than they are.
+fn Analysis.has_coarse_peaks(self) -> Bool {
+  var values = @episodes.map(episode => episode.peak.value).sorted()
+  values.dedup()
+  for at in 1..values.size {
+    if values[at] - values[at - 1] <= @fit.tail.scale / 3.0 { return false }
+  }
+
+  values.size < @episodes.size
 }
 
 // The mean number of years between episodes. A commoner level would be under the threshold, where

@@ -114,6 +114,14 @@ test "readings from a meter that tops out get a warning" {
   expect level.value.is_near(3.0, 0.1) and level.warnings.has(:abrupt_ceiling)
 }
 
+test "coarsely rounded readings get a warning, and finely rounded ones don't" {
+  peaks = ideal_excesses(0.0, 1000)
+  coarse = analyze(hourly(peaks.map(peak => peak.round())), 0s, ten_years).level(10.0)
+  fine = analyze(hourly(peaks.map(peak => peak.round_to(1))), 0s, ten_years).level(10.0)
+  expect coarse.warnings.has(:coarse_readings)
+  expect fine.warnings.is_empty() and fine.value.is_near(1000.0.ln(), 0.1)
+}
+
 test "a level that can't be given is refused" {
   analysis = ideal_decade(0.0, 40)
   expect analysis.level(0.25).value == analysis.tail().threshold

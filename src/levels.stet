@@ -12,14 +12,17 @@ pub data Level {
   warnings: List<Warning>,
 }
 
-pub table Warning       | message: Str {
-  far_beyond_record     | "far beyond the record's length"
-  unconfirmed_threshold | "the shape wasn't seen to stay steady above the threshold"
-  abrupt_ceiling        | "the peaks stop abruptly, as if capped, so the interval is unreliable"
-}
+pub type Warning = far_beyond_record | unconfirmed_threshold | abrupt_ceiling | coarse_readings
 
 pub Warning is Shown {
-  fn text(self) -> Text { @message }
+  fn text(self) -> Text {
+    match self {
+      :far_beyond_record => "far beyond the record's length"
+      :unconfirmed_threshold => "the shape wasn't seen to stay steady above the threshold"
+      :abrupt_ceiling => "the peaks stop abruptly, as if capped, so the interval is unreliable"
+      :coarse_readings => "the readings are coarsely rounded, so the level may be too low"
+    }
+  }
 }
 
 pub Level is Shown {
