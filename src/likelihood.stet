@@ -48,10 +48,13 @@ pub fn fit(peaks: [F64], threshold: F64, record_years: F64) -> Fit? {
 
   family = Family(excesses, best.at)
   shrink = family.best_shrink()
+  scale = family.scale(shrink) * unit
+  if scale == 0.0 or not scale.is_finite() { return none }
+
   Fit {
     tail: Tail {
       threshold,
-      scale: family.scale(shrink) * unit,
+      scale,
       shape: family.shape(shrink),
       episodes_per_year: F64(peaks.size) / record_years,
     },

@@ -49,12 +49,8 @@ fn check_levels(analysis: Analysis) {
   }
 }
 
-test "any readings at all are either refused or give a sound answer" (
-  pairs: List<(u8, F64)>,
-  gap_minutes: u8,
-) {
-  readings = pairs.map(((at, value)) => Reading { time: hour(Int(at)), value })
-  analysis = analyze(readings, 1m * Int(gap_minutes), Options { min_episodes: 3 }) catch problem {
+fn check_refused_or_sound(readings: [Reading], quiet_gap: Duration) {
+  analysis = analyze(readings, quiet_gap, Options { min_episodes: 3 }) catch problem {
     expect problem is :no_usable_threshold(_) | :reading_not_finite(_)
     return
   }
@@ -63,6 +59,32 @@ test "any readings at all are either refused or give a sound answer" (
   expect tail.scale > 0.0 and tail.scale.is_finite() and tail.shape >= -1.0 - 1e-12
   expect "{analysis.evidence}".count("chosen") == 1
   check_levels(analysis)
+}
+
+test "any readings at all are either refused or give a sound answer" (
+  pairs: List<(u8, F64)>,
+  gap_minutes: u8,
+) {
+  readings = pairs.map(((at, value)) => Reading { time: hour(Int(at)), value })
+  check_refused_or_sound(readings, 1m * Int(gap_minutes))
+}
+
+test "so are readings at the limits of floats" {
+  values = [
+    -F64.max_value(),
+    -1e300,
+    0.0,
+    5e-324,
+    1e-323,
+    1e-310,
+    1.0,
+    1.0 + F64.epsilon(),
+    1e300,
+    F64.max_value(),
+  ]
+  var rng = random.new(u64(each(0..400)))
+  pool = rng.sample(values, 3)
+  check_refused_or_sound(hourly(List.filled_by(8, _ => pool[rng.below(3)])), 0s)
 }
 
 test "the ends of an interval rise with rarity too" {
