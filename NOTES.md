@@ -14,3 +14,14 @@
 5. A rarer level is never lower than a commoner one.
 6. A level far beyond the record's length carries a warning.
 7. An interval holds its estimate, and holds the true level about as often as it says.
+
+## Other rules
+- A reading that equals the threshold isn't above it.
+- Of equal highest readings in an episode, the earliest is its peak.
+- Readings may share a time, and high ones that do are in one episode. A gap of zero makes each time its own episode.
+- A reading that's NaN or infinite is refused, and never skipped.
+- A year is 365.25 days.
+- Proposed thresholds lie halfway between neighboring local peaks, and leave from half of those down to `min_episodes`. A short record starts at four times `min_episodes`, or at all of them.
+- A threshold whose peaks are all equal has no fit. It's never chosen, and doesn't count against a lower one.
+- For a period near the shortest, an interval may reach below the threshold. That end extends the tail downward, and is rough.
+- A level that's too large for a float is infinite, and so are both ends of an interval that the peaks can't bound.
