@@ -33,8 +33,11 @@ pub fn above(readings: [Reading], threshold: F64, quiet_gap: Duration) -> List<E
 
   var found = List<Episode>()
   for at, reading in readings {
+    // Only the last episode grows, and only at its end, so the gaps before it stay as they are.
     invariant are_apart(found, quiet_gap)
     invariant every episode in found { at > 0 and episode.end <= readings[at - 1].time }
+
+    // An episode's end and peak only rise, so it keeps each reading that it has taken in.
     invariant every seen in readings[..at] {
       if seen.value > threshold {
         any episode in found { holds(episode, seen) }
@@ -42,6 +45,8 @@ pub fn above(readings: [Reading], threshold: F64, quiet_gap: Duration) -> List<E
     }
 
     invariant every episode in found { is_made_from(episode, readings, threshold) }
+
+    // A reading only joins an episode if it closely follows the one at that episode's end.
     invariant every episode in found { is_unbroken(episode, readings, threshold, quiet_gap) }
 
     if not (reading.value > threshold) { continue }
