@@ -160,7 +160,7 @@ pub fn Analysis.level(self, years: F64, confidence: F64 = 0.95) -> Level fails L
       and years > 0.0
       and not (years < @shortest_period())
       and 0.0 < confidence < 1.0)
-  claim if succeeds { identical(result.value, @tail().level(years)) }
+  claim if succeeds { identical(result.value, @tail().bare_level(years)) }
   claim if succeeds { result.interval.low <= result.value <= result.interval.high }
   claim if succeeds {
     result.warnings.has(:far_beyond_record) == (years > 4.0 * @record_years)
@@ -178,7 +178,7 @@ pub fn Analysis.level(self, years: F64, confidence: F64 = 0.95) -> Level fails L
 
   Level {
     years,
-    value: @fit.tail.level(years),
+    value: @fit.tail.bare_level(years),
     confidence,
     interval: @fit.level_interval(years, confidence),
     warnings,

@@ -71,10 +71,10 @@ pub fn Fit.shape_interval(self, confidence: F64) -> Interval {
 
 // This allows for doubt about the rate of episodes, as well as about the scale and the shape.
 pub fn Fit.level_interval(self, years: F64, confidence: F64) -> Interval {
-  claim result.low <= @tail.level(years) <= result.high
+  claim result.low <= @tail.bare_level(years) <= result.high
 
   rarity = @tail.episodes_per_year.ln() + years.ln()
-  @interval(@tail.level(years), confidence, (family, budget, side) => {
+  @interval(@tail.bare_level(years), confidence, (family, budget, side) => {
     @tail.threshold + @unit * family.furthest_excess(rarity, budget, side)
   })
 }

@@ -89,7 +89,7 @@ test "the textbook profile likelihood has dropped by 1.92 at each end of a level
   found = fitted(excesses)
   best = plain_likelihood(excesses, found.tail.scale, found.tail.shape) + 40.0 * 4.0.ln() - 40.0
   interval = found.level_interval(years, 0.95)
-  expect interval.low < found.tail.level(years) < interval.high
+  expect interval.low < found.tail.bare_level(years) < interval.high
   for level in [interval.low, interval.high] {
     profile = grid_maximum((shape, log_rate) => {
       scale = level * shape / ((log_rate.exp() * years).pow(shape) - 1.0)

@@ -19,7 +19,7 @@ pub fn Tail.return_period(self, level: F64) -> F64 {
 //
 // There's a formula for it, but nothing promises that its rounding keeps levels in order. Bisection
 // does: two searches take the same steps until they part, and then the rarer one goes up.
-pub fn Tail.level(self, years: F64) -> F64 {
+pub fn Tail.bare_level(self, years: F64) -> F64 {
   require @threshold.is_finite()
 
   claim result >= @threshold
@@ -46,7 +46,7 @@ fn Tail.bisect(self, years: F64, low: u64, high: u64) -> u64 {
 pub proof fn rarer_is_never_lower(tail: Tail, commoner: F64, rarer: F64) {
   require tail.threshold.is_finite() and commoner <= rarer
 
-  claim tail.level(commoner) <= tail.level(rarer)
+  claim tail.bare_level(commoner) <= tail.bare_level(rarer)
 
   bisection_keeps_order(
     tail,

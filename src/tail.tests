@@ -6,19 +6,21 @@ test "a level matches the usual formula" {
   shape = each(-1.0, -0.3, 0.001, 0.2, 2.0)
   years = each(0.5, 10.0, 50.0, 1e6)
   expected = 30.0 + 7.0 / shape * ((3.0 * years).pow(shape) - 1.0)
-  expect with_shape(shape).level(years).is_near(expected, expected * 1e-12)
+  expect with_shape(shape).bare_level(years).is_near(expected, expected * 1e-12)
 }
 
 test "a shape at or near zero gives an exponential tail" {
-  expect with_shape(each(0.0, 1e-18, -1e-18)).level(50.0).is_near(30.0 + 7.0 * 150.0.ln(), 1e-12)
+  expect with_shape(each(0.0, 1e-18, -1e-18))
+    .bare_level(50.0)
+    .is_near(30.0 + 7.0 * 150.0.ln(), 1e-12)
 }
 
 test "a negative shape puts a ceiling on levels" {
   tail = with_shape(-0.5)
-  expect tail.level(1e300) == 44.0
+  expect tail.bare_level(1e300) == 44.0
   expect tail.return_period(each(44.0, 45.0)) == F64.infinity()
 }
 
 test "a level that's too large for a float is infinite" {
-  expect with_shape(2.0).level(1e300) == F64.infinity()
+  expect with_shape(2.0).bare_level(1e300) == F64.infinity()
 }
