@@ -1,5 +1,5 @@
 import random
-import ./src/samples { hour, hourly, ideal_excesses, pareto_excess, random_excesses }
+import ./src/samples { hour, hourly, ideal_excesses, pareto_excess, random_excesses, seasonal }
 
 const ten_years = Options { record_length: year * 10 }
 
@@ -69,6 +69,21 @@ test "a record with nothing to fit is refused, with the reason" {
   expect refusal(hourly(ideal_excesses(0.0, 500)), 1h) == "{too_few} 1"
   expect refusal(hourly(List.filled(50, 7.0)), 0s)
     == "no tail fits the peaks, which are all equal or too widely spread"
+}
+
+const run_together =
+  "the episodes run together, filling over half of the record: try a shorter quiet gap"
+
+test "a seasonal load whose episodes run together is refused" {
+  (seed, days, gap_days) = each((11, 3653, 12), (28, 1096, 3))
+  expect refusal(seasonal(seed, days), 24h * gap_days) == run_together
+}
+
+test "a seasonal load with a short enough gap gets a level near its highest readings" {
+  analysis = analyze(seasonal(11, 3653), 72h)
+  expect analysis.tail().threshold.to_fixed(2) == "114.75" and analysis.episodes.size == 80
+  expect "{analysis.level(50.0)}"
+    == "50-year level: 132.76 (95% interval 131.39 to 139.08); warning: far beyond the record's length"
 }
 
 test "bad input is refused" {

@@ -1,5 +1,6 @@
 // Made-up data for the tests to share.
 
+import math { tau }
 import random
 import ./episodes { Reading }
 
@@ -23,3 +24,19 @@ pub fn hour(count: Int) -> Moment { Moment.epoch() + 1h * count }
 pub fn hourly(values: [F64]) -> List<Reading> {
   List.filled_by(values.size, at => Reading { time: hour(at), value: values[at] })
 }
+
+// A daily load that's high in summer and low in winter and at weekends, with noise that lingers.
+pub fn seasonal(seed: Int, days: Size) -> List<Reading> {
+  var state = seed, noise = 0.0, readings = List<Reading>()
+  for day in 0..days {
+    state = 48271 * state % 2147483647
+    noise = 0.7 * noise + F64(state) / 2147483647.0 - 0.5
+    load = 100.0 + 20.0 * (tau * F64(day) / 365.25).sin() + 12.0 * noise
+    weekend_dip = if day % 7 >= 5 { 8.0 } else { 0.0 }
+    readings.push(Reading { time: hour(24 * day), value: load - weekend_dip })
+  }
+
+  readings
+}
+
+expect seasonal(11, 2).map(reading => reading.value.to_fixed(3)) == ["94.003", "101.370"]
