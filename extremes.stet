@@ -106,6 +106,20 @@ pub fn analyze(readings: [Reading], quiet_gap: Duration, options: Options = Opti
     }
   }
 
+  // The episodes fill at most half of the record, whether the caller or the readings give its
+  // length.
+  claim if succeeds {
+    if options.record_length is some(length) {
+      episodes.fill_at_most_half(result.episodes, length)
+    } else {
+      any earliest in readings {
+        any latest in readings {
+          episodes.fill_at_most_half(result.episodes, latest.time - earliest.time)
+        }
+      }
+    }
+  }
+
   // The tail is fitted to one peak from each episode, and to nothing else.
   claim if succeeds {
     identical(

@@ -73,6 +73,11 @@ pub spec fn are_apart(episodes: [Episode], quiet_gap: Duration) -> Bool {
   }
 }
 
+// The times from start to end of the episodes add up to at most half of `length`.
+pub spec fn fill_at_most_half(episodes: [Episode], length: Duration) -> Bool {
+  2 * episodes.sum(episode => (episode.end - episode.start).micros()) <= length.micros()
+}
+
 // The episode's peak, start and end are all real readings above the threshold.
 pub spec fn is_made_from(episode: Episode, readings: [Reading], threshold: F64) -> Bool {
   episode.start <= episode.peak.time <= episode.end
