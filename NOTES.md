@@ -10,10 +10,11 @@
 1. Each reading above the threshold belongs to exactly one episode, and only a quiet gap separates two episodes.
 2. An episode counts once, by its peak, however long it lasts.
 3. A threshold that leaves too few episodes is never chosen.
-4. The chosen threshold is the lowest at which the shape has stopped changing, and the evidence shows it.
-5. A rarer level is never lower than a commoner one.
-6. A level far beyond the record's length carries a warning.
-7. An interval holds its estimate, and holds the true level about as often as it says.
+4. A threshold whose episodes fill more than half of the record is never chosen. Exactly half is allowed.
+5. Of the others, the chosen threshold is the lowest at which the shape has stopped changing, and the evidence shows it.
+6. A rarer level is never lower than a commoner one.
+7. A level far beyond the record's length carries a warning.
+8. An interval holds its estimate, and holds the true level about as often as it says.
 
 ## Other rules
 - A reading that equals the threshold isn't above it.
@@ -22,6 +23,8 @@
 - A reading that's NaN or infinite is refused, and never skipped.
 - A year is 365.25 days.
 - Proposed thresholds lie halfway between neighboring local peaks, and leave from half of those down to `min_episodes`. A short record starts at four times `min_episodes`, or at all of them.
+- A threshold gets the first verdict that applies: too few episodes, episodes run together, no fit.
+- If nothing can be chosen and any threshold's verdict is that its episodes run together, the refusal gives that reason, whatever the other verdicts are.
 - A threshold whose peaks are all equal has no fit. It's never chosen, and doesn't count against a lower one.
 - For a period near the shortest, an interval may reach below the threshold. That end extends the tail downward, and is rough.
 - A level that's too large for a float is infinite, and so are both ends of an interval that the peaks can't bound.

@@ -63,6 +63,9 @@ pub Problem is Shown {
       :invalid_min_episodes => "min_episodes has to be at least 3"
       :invalid_thresholds => "thresholds has to be one or more finite numbers"
       :invalid_record_length => "record_length has to be positive"
+      :no_usable_threshold(trials)
+        if trials.any(trial => trial.outcome is :episodes_run_together) =>
+          "the episodes run together, filling over half of the record: try a shorter quiet gap"
       :no_usable_threshold(trials) if trials.any(trial => trial.outcome is :no_fit) =>
         "no tail fits the peaks, which are all equal or too widely spread"
       :no_usable_threshold(trials) => {
@@ -145,7 +148,8 @@ pub fn analyze(readings: [Reading], quiet_gap: Duration, options: Options = Opti
   in_order.sort_by_int(reading => reading.time.micros())
   [first, ..] = in_order else fail :no_usable_threshold([])
   span = in_order[in_order.size - 1].time - first.time
-  record_years = (options.record_length else span).float_seconds() / year.float_seconds()
+  record_length = options.record_length else span
+  record_years = in_years(record_length)
 
   var thresholds =
     options.thresholds else ladder.thresholds(in_order, quiet_gap, options.min_episodes)
@@ -155,7 +159,7 @@ pub fn analyze(readings: [Reading], quiet_gap: Duration, options: Options = Opti
     try_threshold(
       episodes.above(in_order, threshold, quiet_gap),
       threshold,
-      record_years,
+      record_length,
       options.min_episodes,
     )
   })
@@ -245,12 +249,21 @@ fn check_input(readings: [Reading], quiet_gap: Duration, options: Options) fails
   }
 }
 
-fn try_threshold(found: [Episode], threshold: F64, record_years: F64, min_episodes: Int) -> Trial {
+fn in_years(length: Duration) -> F64 { length.float_seconds() / year.float_seconds() }
+
+fn try_threshold(
+  found: [Episode],
+  threshold: F64,
+  record_length: Duration,
+  min_episodes: Int,
+) -> Trial {
   require every episode in found { episode.peak.value > threshold }
 
   outcome: Outcome = if found.size < min_episodes {
     :too_few_episodes
-  } else if fit_peaks(found, threshold, record_years) is some(fit) {
+  } else if episodes.run_together(found, record_length) {
+    :episodes_run_together
+  } else if fit_peaks(found, threshold, in_years(record_length)) is some(fit) {
     :fitted(Shape { value: fit.tail.shape, interval: fit.shape_interval(shape_confidence) })
   } else {
     :no_fit

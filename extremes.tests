@@ -57,8 +57,8 @@ test "the record lasts from its first reading to its last, unless the caller say
   expect analyze(readings, 0s, ten_years).tail().episodes_per_year == 10.1
 }
 
-fn refusal(readings: [Reading], quiet_gap: Duration) -> Text {
-  _ = analyze(readings, quiet_gap) catch problem { return "{problem}" }
+fn refusal(readings: [Reading], quiet_gap: Duration, options: Options = Options {}) -> Text {
+  _ = analyze(readings, quiet_gap, options) catch problem { return "{problem}" }
   "accepted"
 }
 
@@ -84,6 +84,78 @@ test "a seasonal load with a short enough gap gets a level near its highest read
   expect analysis.tail().threshold.to_fixed(2) == "114.75" and analysis.episodes.size == 80
   expect "{analysis.level(50.0)}"
     == "50-year level: 132.76 (95% interval 131.39 to 139.08); warning: far beyond the record's length"
+}
+
+fn trials_of(readings: [Reading], quiet_gap: Duration, options: Options) -> List<Trial> {
+  analysis = analyze(readings, quiet_gap, options) catch problem {
+    :no_usable_threshold(trials) = problem else panic("the input is valid")
+    return trials
+  }
+
+  analysis.evidence.trials
+}
+
+test "a refusal keeps the thresholds that run together, and too few episodes comes first" {
+  trials = trials_of(seasonal(11, 3653), 24h * 12, Options {})
+  at = trials.find_where(trial => trial.threshold.to_fixed(3) == "91.454") else panic("it's tried")
+  expect trials[at].episode_count == 31 and trials[at].outcome == :episodes_run_together
+  expect trials[at - 1].episode_count == 26 and trials[at - 1].outcome == :too_few_episodes
+}
+
+test "a caller's threshold whose episodes run together is passed over, and the table says why" {
+  analysis = analyze(seasonal(11, 3653), 72h, Options { thresholds: [90.0, 120.0] })
+  expect analysis.evidence.trials[0].outcome == :episodes_run_together
+  expect "{analysis.evidence}".lines()[1]
+    == "      90.000        80                          episodes run together"
+  expect analysis.tail().threshold == 120.0 and analysis.episodes.size == 64
+  expect "{analysis.level(50.0)}".starts_with(
+    "50-year level: 132.44 (95% interval 131.44 to 137.04)"
+  )
+}
+
+test "episodes may fill exactly half of the record, whose length the caller may give" {
+  readings = [(0, 1.0), (2, 1.0), (5, 2.0), (7, 2.0), (10, 9.0), (12, 9.0)].map(
+    ((at, value)) => Reading { time: hour(at), value }
+  )
+  options = Options { thresholds: [0.0], min_episodes: 3 }
+  expect analyze(readings, 2h, options).tail().threshold == 0.0
+  expect refusal(readings, 2h, Options { ..options, record_length: each(11h, 12h - 1us) })
+    == run_together
+}
+
+test "a refusal names episodes that run together before peaks that don't fit" {
+  readings = hourly([1.0, 1.0, 7.0, 0.0, 1.0, 1.0, 7.0, 0.0, 1.0, 1.0, 7.0])
+  options = Options { thresholds: [0.0, 5.0], min_episodes: 3 }
+  expect trials_of(readings, 1h, options).map(trial => trial.outcome)
+    == [:episodes_run_together, :no_fit]
+  expect refusal(readings, 1h, options) == run_together
+}
+
+test "verdicts match a count of the time between neighboring high readings" (
+  seed: u64,
+  is_length_given: Bool,
+) {
+  var rng = random.new(seed), readings = List<Reading>(), elapsed = 0
+  for _ in 0..40 {
+    elapsed += rng.below(4)
+    readings.push(Reading { time: hour(elapsed), value: F64(rng.below(20)) })
+  }
+
+  gap = 1h * (1 + rng.below(4))
+  length = if is_length_given { 1h * (1 + rng.below(90)) } else { hour(elapsed) - readings[0].time }
+  options = Options { min_episodes: 3, record_length: if is_length_given { length } else { none } }
+  for trial in trials_of(readings, gap, options) {
+    high = readings.filter(reading => reading.value > trial.threshold)
+    var count = 1, filled = 0s
+    for at in 1..high.size {
+      wait = high[at].time - high[at - 1].time
+      if wait > gap { count += 1 } else { filled += wait }
+    }
+
+    expect trial.episode_count == count
+    expect (trial.outcome == :too_few_episodes) == (count < 3)
+    expect (trial.outcome == :episodes_run_together) == (count >= 3 and filled > length - filled)
+  }
 }
 
 test "bad input is refused" {

@@ -61,6 +61,15 @@ pub fn above(readings: [Reading], threshold: F64, quiet_gap: Duration) -> List<E
   found
 }
 
+// Whether the episodes fill more than half of the record, and so are too long to be separate
+// events.
+pub fn run_together(episodes: [Episode], record_length: Duration) -> Bool {
+  claim result == not fill_at_most_half(episodes, record_length)
+
+  filled = episodes.sum(episode => (episode.end - episode.start).micros())
+  2 * filled > record_length.micros()
+}
+
 // The reading falls within the episode, and is no higher than its peak.
 pub spec fn holds(episode: Episode, reading: Reading) -> Bool {
   episode.start <= reading.time <= episode.end and reading.value <= episode.peak.value

@@ -10,8 +10,9 @@ import ./likelihood { Interval }
 // A fitted shape, and its 95% interval.
 pub data Shape { value: F64, interval: Interval }
 
-// `no_fit` means that the peaks were all equal, or too widely spread for floats.
-pub type Outcome = too_few_episodes | no_fit | fitted(Shape)
+// `episodes_run_together` means that there were enough, but they filled more than half of the
+// record. `no_fit` means that the peaks were all equal, or too widely spread for floats.
+pub type Outcome = too_few_episodes | episodes_run_together | no_fit | fitted(Shape)
 
 // What came of trying one threshold.
 pub data Trial { threshold: F64, episode_count: Size, outcome: Outcome }
@@ -112,6 +113,7 @@ fn Evidence.verdict(self, at: Size) -> Text {
 
   match trial.outcome {
     :too_few_episodes => "too few episodes"
+    :episodes_run_together => "episodes run together"
     :no_fit => "no fit"
     :fitted(_) => if at == @chosen { "chosen" } else { "steady" }
   }
