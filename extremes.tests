@@ -217,3 +217,23 @@ test "a level that can't be given is refused" {
   expect analysis.level(each(0.0, -1.0, F64.nan(), F64.infinity())) fails :invalid_years
   expect analysis.level(10.0, each(0.0, 1.0, 95.0, F64.nan())) fails :invalid_confidence
 }
+
+// Ten years of readings that are all above 100, ten days apart.
+fn heavy_record() -> List<Reading> {
+  List.filled_by(365, at => {
+    Reading { time: hour(240 * at), value: 80.0 + 20.0 * (365.0 / (F64(at) + 0.5)).sqrt() }
+  })
+}
+
+test "a capacity under the threshold, or that's not a number, is refused" {
+  tail = analyze(heavy_record(), 72h).tail()
+  expect tail.threshold.to_fixed(2) == "108.25"
+  expect tail.return_period(each(70.0, 80.0, 108.0, F64.nan())) fails
+}
+
+test "a capacity from the threshold up has a return period" {
+  expect analyze(heavy_record(), 72h).tail().return_period(200.0).to_fixed(4) == "0.9971"
+
+  tail = analyze(heavy_record(), 72h, Options { thresholds: [110.0] }).tail()
+  expect tail.return_period(110.0).to_fixed(6) == "0.061517"
+}
