@@ -8,6 +8,8 @@ pub data Tail { threshold: F64, scale: F64, shape: F64, episodes_per_year: F64 }
 // Returns the mean number of years between episodes that pass `level`, which is infinite from the
 // tail's ceiling up. The tail only describes levels at or above its threshold.
 pub fn Tail.return_period(self, level: F64) -> F64 {
+  claim succeeds == (level >= @threshold)
+
   excess = (level - @threshold) / @scale
   if @shape * excess <= -1.0 { return F64.infinity() }
   rarity = if @shape == 0.0 { excess } else { (@shape * excess).log1p() / @shape }

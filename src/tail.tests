@@ -24,3 +24,19 @@ test "a negative shape puts a ceiling on levels" {
 test "a level that's too large for a float is infinite" {
   expect with_shape(2.0).bare_level(1e300) == F64.infinity()
 }
+
+type Tenths = Int where -10 <= it <= 30
+
+test "a higher capacity is never passed more often than a lower one" (
+  shape_tenths: Tenths,
+  drawn: List<F64>,
+) {
+  tail = with_shape(F64(shape_tenths) / 10.0)
+  usual = List.filled_by(100, at => F64(at)) + [F64.max_value(), F64.infinity()]
+  var longest = 0.0
+  for capacity in (usual + drawn.filter(number => not number.is_nan())).sorted() {
+    years = tail.return_period(capacity) catch _ { continue }
+    expect years >= longest * (1.0 - 1e-12)
+    longest = max(longest, years)
+  }
+}
