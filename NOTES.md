@@ -15,6 +15,7 @@
 6. A rarer level is never lower than a commoner one.
 7. A level far beyond the record's length carries a warning.
 8. An interval holds its estimate, and holds the true level about as often as it says.
+9. A higher capacity is never said to be passed more often than a lower one, beyond rounding, and one under the threshold gets no figure.
 
 ## Other rules
 - A reading that equals the threshold isn't above it.

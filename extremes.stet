@@ -21,6 +21,7 @@ pub type Shape = evidence.Shape
 pub type Level = levels.Level
 pub type Warning = levels.Warning
 pub type LevelProblem = levels.LevelProblem
+pub type CapacityProblem = tail.CapacityProblem
 
 // 365.25 days.
 pub const year = 8766h

@@ -228,7 +228,15 @@ fn heavy_record() -> List<Reading> {
 test "a capacity under the threshold, or that's not a number, is refused" {
   tail = analyze(heavy_record(), 72h).tail()
   expect tail.threshold.to_fixed(2) == "108.25"
-  expect tail.return_period(each(70.0, 80.0, 108.0, F64.nan())) fails
+  expect tail.return_period(F64.nan()) fails :invalid_capacity
+  _ = tail.return_period(each(70.0, 80.0, 108.0, -F64.infinity())) catch problem {
+    expect problem == :under_threshold(tail.threshold)
+    expect "{problem}"
+      == "that capacity is under the threshold of 108.25, where the tail says nothing"
+    return
+  }
+
+  panic("the capacity got a figure")
 }
 
 test "a capacity from the threshold up has a return period" {
@@ -236,4 +244,5 @@ test "a capacity from the threshold up has a return period" {
 
   tail = analyze(heavy_record(), 72h, Options { thresholds: [110.0] }).tail()
   expect tail.return_period(110.0).to_fixed(6) == "0.061517"
+  expect tail.return_period(109.999) fails :under_threshold(_)
 }

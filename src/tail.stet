@@ -1,14 +1,36 @@
 // A generalized Pareto tail, which relates how high a level is to how rarely it's passed.
 
+import ./figures { number_text }
+
 // Episodes pass `threshold` at a steady rate, and a peak is more than x above it with probability
 // (1 + shape * x / scale) ^ (-1 / shape). A negative shape means that peaks have a ceiling, and a
 // positive one that the tail is heavy.
 pub data Tail { threshold: F64, scale: F64, shape: F64, episodes_per_year: F64 }
 
-// Returns the mean number of years between episodes that pass `level`, which is infinite from the
-// tail's ceiling up. The tail only describes levels at or above its threshold.
-pub fn Tail.return_period(self, level: F64) -> F64 {
+// `under_threshold` holds the threshold, which is the lowest capacity that may be asked about.
+pub type CapacityProblem = invalid_capacity | under_threshold(F64)
+
+pub CapacityProblem is Shown {
+  fn text(self) -> Text {
+    match self {
+      :invalid_capacity => "capacity has to be a number"
+      :under_threshold(threshold) => "that capacity is under the threshold of {number_text(threshold)}, where the tail says nothing"
+    }
+  }
+}
+
+// Returns the mean number of years between episodes that pass a capacity of `level`, which is
+// infinite from the tail's ceiling up. The tail only describes levels at or above its threshold.
+pub fn Tail.return_period(self, level: F64) -> F64 fails CapacityProblem {
   claim succeeds == (level >= @threshold)
+
+  if level.is_nan() { fail :invalid_capacity }
+  if not (level >= @threshold) { fail :under_threshold(@threshold) }
+  @years_between(level)
+}
+
+fn Tail.years_between(self, level: F64) -> F64 {
+  require level >= @threshold
 
   excess = (level - @threshold) / @scale
   if @shape * excess <= -1.0 { return F64.infinity() }
@@ -31,14 +53,15 @@ pub fn Tail.bare_level(self, years: F64) -> F64 {
 
 // Searches the floats from `low` to `high`, each of which is given by its `ordered_bits`.
 fn Tail.bisect(self, years: F64, low: u64, high: u64) -> u64 {
-  require low <= high
+  require @threshold.is_finite()
+  require @threshold.ordered_bits() <= low <= high <= F64.infinity().ordered_bits()
   decreases high - low
 
   claim low <= result <= high
 
   if low == high { return low }
   middle = low + (high - low) / 2
-  if @return_period(F64.from_ordered_bits(middle)) >= years {
+  if @years_between(F64.from_ordered_bits(middle)) >= years {
     @bisect(years, low, middle)
   } else {
     @bisect(years, middle + 1, high)
@@ -60,7 +83,8 @@ pub proof fn rarer_is_never_lower(tail: Tail, commoner: F64, rarer: F64) {
 }
 
 proof fn bisection_keeps_order(tail: Tail, commoner: F64, rarer: F64, low: u64, high: u64) {
-  require commoner <= rarer and low <= high
+  require tail.threshold.is_finite() and commoner <= rarer
+  require tail.threshold.ordered_bits() <= low <= high <= F64.infinity().ordered_bits()
   decreases high - low
 
   claim tail.bisect(commoner, low, high) <= tail.bisect(rarer, low, high)
