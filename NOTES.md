@@ -1,19 +1,16 @@
 # Notes
 
 ## Open questions
-- **How far is "far beyond the record's length"?** We say more than four times as long. So the spec's own example, fifty years from ten, carries the warning.
-- **How few episodes are "too few"?** We say under 30. A caller may choose another number, down to 3.
-- **Are two high readings that are exactly one quiet gap apart in one episode?** We say yes. With daily readings and a gap of three days, it then takes three quiet days to end an episode.
-- **What if the shape never stops changing?** We use the lowest threshold that no higher one contradicts, which may be the highest with enough episodes, and put a warning on every level. Refusing would leave a planner with nothing.
+- **Should `bare_level` refuse a period that's shorter than the time between episodes?** It gives the threshold there, though the level for such a period would be lower. `level` refuses that period.
 
 ## Rules that must always hold
-1. Each reading above the threshold belongs to exactly one episode, and only a quiet gap separates two episodes.
+1. Each reading above the threshold belongs to exactly one episode, and only a quiet gap separates two episodes. High readings that are exactly one gap apart share an episode.
 2. An episode counts once, by its peak, however long it lasts.
-3. A threshold that leaves too few episodes is never chosen.
+3. A threshold that leaves too few episodes is never chosen. Too few is under 30, unless the caller gives another number, down to 3.
 4. A threshold whose episodes fill more than half of the record is never chosen. Exactly half is allowed.
-5. Of the others, the chosen threshold is the lowest at which the shape has stopped changing, and the evidence shows it.
+5. Of the others, the chosen threshold is the lowest at which the shape has stopped changing, and the evidence shows it. If the shape never steadies, it's the lowest that no higher one contradicts, and every level carries a warning.
 6. A rarer level is never lower than a commoner one.
-7. A level far beyond the record's length carries a warning.
+7. A level far beyond the record's length carries a warning. Far beyond is more than four record lengths.
 8. An interval holds its estimate, and holds the true level about as often as it says.
 9. A higher capacity is never said to be passed more often than a lower one, beyond rounding, and one under the threshold gets no figure.
 
