@@ -110,18 +110,17 @@ pub fn analyze(readings: [Reading], quiet_gap: Duration, options: Options = Opti
     }
   }
 
-  // The episodes fill at most half of the record, whether the caller or the readings give its
-  // length.
+  // `record_years` is the record's length, and the episodes fill at most half of that.
   claim if succeeds {
-    if options.record_length is some(length) {
-      episodes.fill_at_most_half(result.episodes, length)
-    } else {
-      any earliest in readings {
-        any latest in readings {
-          episodes.fill_at_most_half(result.episodes, latest.time - earliest.time)
-        }
-      }
+    any length: Duration {
+      is_record_length(length, readings, options)
+        and identical(result.record_years, length.float_seconds() / (365.25 * 24.0 * 3600.0))
+        and episodes.fill_at_most_half(result.episodes, length)
     }
+  }
+
+  claim if succeeds {
+    identical(result.tail().episodes_per_year, F64(result.episodes.size) / result.record_years)
   }
 
   // The tail is fitted to one peak from each episode, and to nothing else.
@@ -170,6 +169,17 @@ pub fn analyze(readings: [Reading], quiet_gap: Duration, options: Options = Opti
   found = episodes.above(in_order, chosen, quiet_gap)
   fit = fit_peaks(found, chosen, record_years) else panic("the chosen threshold was fitted before")
   Analysis { episodes: found, evidence: weighed, record_years, fit }
+}
+
+// The length is the caller's, or else the time from the earliest reading to the latest.
+spec fn is_record_length(length: Duration, readings: [Reading], options: Options) -> Bool {
+  if options.record_length is some(given) { return length == given }
+  any earliest in readings {
+    any latest in readings {
+      length == latest.time - earliest.time
+        and every reading in readings { earliest.time <= reading.time <= latest.time }
+    }
+  }
 }
 
 // Returns the level that one episode passes in `years`, on average, and an interval around it.

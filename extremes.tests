@@ -57,6 +57,28 @@ test "the record lasts from its first reading to its last, unless the caller say
   expect analyze(readings, 0s, ten_years).tail().episodes_per_year == 10.1
 }
 
+test "in a record of any length, about one peak passes the level for that length" {
+  years = each(1, 13, 100, 5000)
+  is_length_given = each(true, false)
+
+  // The record's ends are quiet, and are out of order. A length that's given overrides them.
+  start = hour(-1)
+  end = start + year * (if is_length_given { 20 } else { years })
+  ends = [Reading { time: end, value: 0.0 }, Reading { time: start, value: 0.0 }]
+  peaks = ideal_excesses(0.0, 200)
+  analysis = analyze(hourly(peaks) + ends, 0s, Options {
+    thresholds: [0.0, 1.0],
+    record_length: if is_length_given { year * years } else { none },
+  })
+
+  expect analysis.record_years == F64(years)
+  expect analysis.tail().episodes_per_year == 200.0 / F64(years)
+  level = analysis.level(F64(years))
+  expect peaks.count(peak => peak > level.value) == 1
+  expect analysis.level(4.0 * F64(years)).warnings.is_empty()
+  expect analysis.level(4.001 * F64(years)).warnings == [:far_beyond_record]
+}
+
 fn refusal(readings: [Reading], quiet_gap: Duration, options: Options = Options {}) -> Text {
   _ = analyze(readings, quiet_gap, options) catch problem { return "{problem}" }
   "accepted"
