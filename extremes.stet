@@ -135,6 +135,17 @@ pub fn analyze(readings: [Reading], quiet_gap: Duration, options: Options = Opti
     )
   }
 
+  // The trials run from the lowest threshold up, and a caller's thresholds are the ones tried.
+  claim if succeeds { evidence.ascend(result.evidence.trials) }
+  claim if succeeds and options.thresholds is some(given) {
+    (every threshold in given {
+      any trial in result.evidence.trials { trial.threshold == threshold }
+    })
+      and (every trial in result.evidence.trials {
+        any threshold in given { trial.threshold == threshold }
+      })
+  }
+
   claim if succeeds {
     evidence.is_lowest_steady(result.evidence.trials, result.evidence.chosen)
   }
@@ -151,11 +162,7 @@ pub fn analyze(readings: [Reading], quiet_gap: Duration, options: Options = Opti
   record_length = options.record_length else span
   record_years = in_years(record_length)
 
-  var thresholds =
-    options.thresholds else ladder.thresholds(in_order, quiet_gap, options.min_episodes)
-  thresholds.sort()
-  thresholds.dedup()
-  trials = thresholds.map(threshold => {
+  trials = thresholds_to_try(in_order, quiet_gap, options).map(threshold => {
     try_threshold(
       episodes.above(in_order, threshold, quiet_gap),
       threshold,
@@ -261,6 +268,29 @@ fn check_input(readings: [Reading], quiet_gap: Duration, options: Options) fails
 }
 
 fn in_years(length: Duration) -> F64 { length.float_seconds() / year.float_seconds() }
+
+fn thresholds_to_try(in_order: [Reading], quiet_gap: Duration, options: Options) -> List<F64> {
+  proved require episodes.is_in_time_order(in_order)
+  proved require every reading in in_order { reading.value.is_finite() }
+  proved require if options.thresholds is some(given) {
+    every threshold in given { threshold.is_finite() }
+  }
+
+  claim every higher in 0..result.size {
+    every lower in 0..higher { result[lower] < result[higher] }
+  }
+
+  claim if options.thresholds is some(given) {
+    (every threshold in given { result.has(threshold) })
+      and (every threshold in result { given.has(threshold) })
+  }
+
+  var thresholds =
+    options.thresholds else ladder.thresholds(in_order, quiet_gap, options.min_episodes)
+  thresholds.sort()
+  thresholds.dedup()
+  thresholds
+}
 
 fn try_threshold(
   found: [Episode],

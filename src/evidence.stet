@@ -39,6 +39,13 @@ pub fn weigh(trials: [Trial]) -> Evidence? {
   Evidence { trials, chosen: try chosen }
 }
 
+// Each trial's threshold is higher than all those before it.
+pub spec fn ascend(trials: [Trial]) -> Bool {
+  every higher in 0..trials.size {
+    every lower in 0..higher { trials[lower].threshold < trials[higher].threshold }
+  }
+}
+
 pub spec fn is_lowest_steady(trials: [Trial], at: Int) -> Bool {
   is_steady(trials, at) and every lower in 0..at { not is_steady(trials, lower) }
 }

@@ -10,12 +10,17 @@ const rung_count = 20
 
 // Returns thresholds that leave from half of the local peaks down to `min_episodes` of them, in
 // steps of equal ratio. A short record starts lower, to have room to see the shape steady. Tied
-// peaks give the same threshold more than once. The readings have to be in time order.
+// peaks give the same threshold more than once.
 pub fn thresholds(readings: [Reading], quiet_gap: Duration, min_episodes: Int) -> List<F64> {
+  proved require episodes.is_in_time_order(readings)
+  proved require every reading in readings { reading.value.is_finite() }
   require min_episodes >= 1
+
+  claim every threshold in result { not threshold.is_nan() }
 
   peaks = local_peaks(readings, quiet_gap).sorted()
   if peaks.is_empty() { return [] }
+  prove every peak in peaks { peak.is_finite() }
 
   total = F64(peaks.size)
   fewest = min(F64(min_episodes), total)
@@ -30,6 +35,10 @@ pub fn thresholds(readings: [Reading], quiet_gap: Duration, min_episodes: Int) -
 // The values of the readings that are highest within a quiet gap on each side, or earliest among
 // the highest. Whatever the threshold, each episode's peak is one of these.
 fn local_peaks(readings: [Reading], quiet_gap: Duration) -> List<F64> {
+  claim every peak in result {
+    any reading in readings { identical(reading.value, peak) }
+  }
+
   var is_peak = List.filled(readings.size, true)
 
   // The positions of the readings that no later one has passed so far. Their values never rise.
@@ -60,6 +69,8 @@ fn local_peaks(readings: [Reading], quiet_gap: Duration) -> List<F64> {
 // Goes halfway down to the next peak. With rounded readings, a threshold right at that peak would
 // make every excess half a step too large. The lowest peak borrows the step above it.
 fn threshold_under(peak: F64, sorted_peaks: [F64]) -> F64 {
+  claim if peak.is_finite() { not result.is_nan() }
+
   below = sorted_peaks.get(sorted_peaks.partition_point(other => other < peak) - 1)
   above = sorted_peaks.get(sorted_peaks.partition_point(other => other <= peak))
   neighbor = below else above else peak
