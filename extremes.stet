@@ -93,31 +93,19 @@ pub fn Analysis.tail(self) -> Tail { @fit.tail }
 // spaced. An episode ends when more than `quiet_gap` passes with no reading above the threshold.
 pub fn analyze(readings: [Reading], quiet_gap: Duration, options: Options = Options {}) -> Analysis
     fails Problem {
-  claim if succeeds { result.episodes.size >= options.min_episodes }
-  claim if succeeds { episodes.are_apart(result.episodes, quiet_gap) }
-  claim if succeeds {
-    every reading in readings {
-      if reading.value > result.tail().threshold {
-        any episode in result.episodes { episodes.holds(episode, reading) }
-      }
-    }
-  }
+  spec length = length_of(readings, options)
 
+  claim if succeeds { result.episodes.size >= options.min_episodes }
   claim if succeeds {
-    every episode in result.episodes {
-      episodes.is_made_from(episode, readings, result.tail().threshold)
-        and episodes.is_unbroken(episode, readings, result.tail().threshold, quiet_gap)
-    }
+    episodes.are_those_above(result.episodes, readings, result.tail().threshold, quiet_gap)
   }
 
   // `record_years` is the record's length, and the episodes fill at most half of that.
   claim if succeeds {
-    any length: Duration {
-      is_record_length(length, readings, options)
-        and identical(result.record_years, length.float_seconds() / (365.25 * 24.0 * 3600.0))
-        and episodes.fill_at_most_half(result.episodes, length)
-    }
+    identical(result.record_years, length.float_seconds() / (365.25 * 24.0 * 3600.0))
   }
+
+  claim if succeeds { episodes.fill_at_most_half(result.episodes, length) }
 
   claim if succeeds {
     identical(result.tail().episodes_per_year, F64(result.episodes.size) / result.record_years)
@@ -146,6 +134,13 @@ pub fn analyze(readings: [Reading], quiet_gap: Duration, options: Options = Opti
       })
   }
 
+  // Each trial's count, verdict and shape are those of the episodes above its threshold.
+  claim if succeeds {
+    every trial in result.evidence.trials {
+      is_true_of(trial, readings, quiet_gap, length, options.min_episodes)
+    }
+  }
+
   claim if succeeds {
     evidence.is_lowest_steady(result.evidence.trials, result.evidence.chosen)
   }
@@ -160,33 +155,66 @@ pub fn analyze(readings: [Reading], quiet_gap: Duration, options: Options = Opti
   [first, ..] = in_order else fail :no_usable_threshold([])
   span = in_order[in_order.size - 1].time - first.time
   record_length = options.record_length else span
+  prove record_length == length by { unfold length_of(readings, options) }
   record_years = in_years(record_length)
 
   trials = thresholds_to_try(in_order, quiet_gap, options).map(threshold => {
-    try_threshold(
-      episodes.above(in_order, threshold, quiet_gap),
-      threshold,
-      record_length,
-      options.min_episodes,
-    )
+    try_threshold(in_order, threshold, quiet_gap, record_length, options.min_episodes)
   })
+
+  prove every trial in trials {
+    is_true_of(trial, readings, quiet_gap, length, options.min_episodes)
+  } by {
+    order_keeps_a_trial_true(trial, in_order, readings, quiet_gap, length, options.min_episodes)
+  }
 
   weighed = evidence.weigh(trials) else fail :no_usable_threshold(trials)
   chosen = trials[weighed.chosen].threshold
   found = episodes.above(in_order, chosen, quiet_gap)
+  proof episodes.order_is_ignored(found, in_order, readings, chosen, quiet_gap)
   fit = fit_peaks(found, chosen, record_years) else panic("the chosen threshold was fitted before")
   Analysis { episodes: found, evidence: weighed, record_years, fit }
 }
 
-// The length is the caller's, or else the time from the earliest reading to the latest.
-spec fn is_record_length(length: Duration, readings: [Reading], options: Options) -> Bool {
-  if options.record_length is some(given) { return length == given }
-  any earliest in readings {
-    any latest in readings {
-      length == latest.time - earliest.time
-        and every reading in readings { earliest.time <= reading.time <= latest.time }
-    }
+// The record's length is the caller's, or else the time from the earliest reading to the latest.
+spec fn length_of(readings: [Reading], options: Options) -> Duration {
+  opaque
+  if options.record_length is some(given) { return given }
+  earliest = readings.min_by(reading => reading.time) else return 0s
+  latest = readings.max_by(reading => reading.time) else return 0s
+  latest.time - earliest.time
+}
+
+// The trial describes the episodes that the readings have above its threshold.
+spec fn is_true_of(
+  trial: Trial,
+  readings: [Reading],
+  quiet_gap: Duration,
+  length: Duration,
+  min_episodes: Int,
+) -> Bool {
+  opaque
+  any found: List<Episode> {
+    episodes.are_those_above(found, readings, trial.threshold, quiet_gap)
+      and describes(trial, found, length, min_episodes)
   }
+}
+
+// The trial counts these episodes, and has the first verdict that applies to them.
+spec fn describes(trial: Trial, found: [Episode], length: Duration, min_episodes: Int) -> Bool {
+  opaque
+  if trial.episode_count != found.size { return false }
+  if found.size < min_episodes { return trial.outcome is :too_few_episodes }
+  if not episodes.fill_at_most_half(found, length) {
+    return trial.outcome is :episodes_run_together
+  }
+
+  peaks = found.map(episode => episode.peak.value)
+  fit = likelihood.fit(peaks, trial.threshold, in_years(length))
+    else return trial.outcome is :no_fit
+  trial.outcome is :fitted(shape)
+    and identical(shape.value, fit.tail.shape)
+    and identical(shape.interval, fit.shape_interval(0.95))
 }
 
 // Returns the level that one episode passes in `years`, on average, and an interval around it.
@@ -293,13 +321,18 @@ fn thresholds_to_try(in_order: [Reading], quiet_gap: Duration, options: Options)
 }
 
 fn try_threshold(
-  found: [Episode],
+  in_order: [Reading],
   threshold: F64,
+  quiet_gap: Duration,
   record_length: Duration,
   min_episodes: Int,
 ) -> Trial {
-  require every episode in found { episode.peak.value > threshold }
+  proved require episodes.is_in_time_order(in_order)
 
+  claim identical(result.threshold, threshold)
+  claim is_true_of(result, in_order, quiet_gap, record_length, min_episodes)
+
+  found = episodes.above(in_order, threshold, quiet_gap)
   outcome: Outcome = if found.size < min_episodes {
     :too_few_episodes
   } else if episodes.run_together(found, record_length) {
@@ -317,4 +350,26 @@ fn fit_peaks(found: [Episode], threshold: F64, record_years: F64) -> Fit? {
   require every episode in found { episode.peak.value > threshold }
 
   likelihood.fit(found.map(episode => episode.peak.value), threshold, record_years)
+}
+
+proof fn order_keeps_a_trial_true(
+  trial: Trial,
+  in_order: [Reading],
+  readings: [Reading],
+  quiet_gap: Duration,
+  length: Duration,
+  min_episodes: Int,
+) {
+  require is_permutation(in_order, readings)
+  require is_true_of(trial, in_order, quiet_gap, length, min_episodes)
+
+  claim is_true_of(trial, readings, quiet_gap, length, min_episodes)
+
+  prove every found: List<Episode> {
+    if episodes.are_those_above(found, in_order, trial.threshold, quiet_gap) {
+      episodes.are_those_above(found, readings, trial.threshold, quiet_gap)
+    }
+  } by {
+    episodes.order_is_ignored(found, in_order, readings, trial.threshold, quiet_gap)
+  }
 }

@@ -51,6 +51,17 @@ test "the caller's thresholds are tried from the lowest up, and just enough epis
   expect analysis.evidence.chosen == 0 and analysis.evidence.trials[1].outcome == :too_few_episodes
 }
 
+test "a trial is the same as when its threshold is tried alone, and has the shape of that tail" {
+  readings = storms(random_excesses(0.1, 200, 5))
+  trials = analyze(readings, 2h).evidence.trials
+  expect trials.size == 20 and trials.map(trial => trial.threshold).is_sorted()
+  for trial in trials {
+    alone = analyze(readings, 2h, Options { thresholds: [trial.threshold] })
+    expect alone.evidence.trials == [trial] and alone.episodes.size == trial.episode_count
+    expect trial.outcome is :fitted(shape) and shape.value == alone.tail().shape
+  }
+}
+
 test "the record lasts from its first reading to its last, unless the caller says otherwise" {
   readings = hourly(ideal_excesses(0.0, 101))
   expect analyze(readings, 0s).record_years == 100.0 / 8766.0

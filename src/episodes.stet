@@ -21,15 +21,7 @@ pub fn above(readings: [Reading], threshold: F64, quiet_gap: Duration) -> List<E
   proved require is_in_time_order(readings)
   require quiet_gap >= 0s
 
-  claim are_apart(result, quiet_gap)
-  claim every reading in readings {
-    if reading.value > threshold {
-      any episode in result { holds(episode, reading) }
-    }
-  }
-
-  claim every episode in result { is_made_from(episode, readings, threshold) }
-  claim every episode in result { is_unbroken(episode, readings, threshold, quiet_gap) }
+  claim are_those_above(result, readings, threshold, quiet_gap)
 
   var found = List<Episode>()
   for at, reading in readings {
@@ -68,6 +60,27 @@ pub fn run_together(episodes: [Episode], record_length: Duration) -> Bool {
 
   filled = episodes.sum(episode => (episode.end - episode.start).micros())
   2 * filled > record_length.micros()
+}
+
+// These are the episodes above the threshold: each high reading is in exactly one, and only a quiet
+// gap separates two. The readings may be in any order.
+pub spec fn are_those_above(
+  episodes: [Episode],
+  readings: [Reading],
+  threshold: F64,
+  quiet_gap: Duration,
+) -> Bool {
+  opaque
+  are_apart(episodes, quiet_gap)
+    and (every reading in readings {
+      if reading.value > threshold {
+        any episode in episodes { holds(episode, reading) }
+      }
+    })
+    and every episode in episodes {
+      is_made_from(episode, readings, threshold)
+        and is_unbroken(episode, readings, threshold, quiet_gap)
+    }
 }
 
 // The reading falls within the episode, and is no higher than its peak.
@@ -110,4 +123,17 @@ pub spec fn is_unbroken(
       }
     }
   }
+}
+
+pub proof fn order_is_ignored(
+  episodes: [Episode],
+  readings: [Reading],
+  shuffled: [Reading],
+  threshold: F64,
+  quiet_gap: Duration,
+) {
+  require is_permutation(readings, shuffled)
+  require are_those_above(episodes, readings, threshold, quiet_gap)
+
+  claim are_those_above(episodes, shuffled, threshold, quiet_gap)
 }

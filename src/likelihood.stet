@@ -36,7 +36,10 @@ pub type Fit {
 pub fn fit(peaks: [F64], threshold: F64, record_years: F64) -> Fit? {
   require every peak in peaks { peak > threshold }
 
-  claim if result is some(found) { identical(found.tail.threshold, threshold) }
+  claim if result is some(found) {
+    identical(found.tail.threshold, threshold) and threshold.is_finite()
+  }
+
   claim if result is some(found) {
     identical(found.tail.episodes_per_year, F64(peaks.size) / record_years)
   }
