@@ -126,12 +126,7 @@ pub fn analyze(readings: [Reading], quiet_gap: Duration, options: Options = Opti
   // The trials run from the lowest threshold up, and a caller's thresholds are the ones tried.
   claim if succeeds { evidence.ascend(result.evidence.trials) }
   claim if succeeds and options.thresholds is some(given) {
-    (every threshold in given {
-      any trial in result.evidence.trials { trial.threshold == threshold }
-    })
-      and (every trial in result.evidence.trials {
-        any threshold in given { trial.threshold == threshold }
-      })
+    evidence.are_at(result.evidence.trials, given)
   }
 
   // Each trial's count, verdict and shape are those of the episodes above its threshold.
@@ -147,6 +142,19 @@ pub fn analyze(readings: [Reading], quiet_gap: Duration, options: Options = Opti
 
   claim if succeeds {
     result.evidence.trials[result.evidence.chosen].threshold == result.tail().threshold
+  }
+
+  // Bad input is always refused. Good input only is if no threshold that was tried has a fit.
+  claim (succeeds or fails :no_usable_threshold(_)) == is_valid(readings, quiet_gap, options)
+  claim if fails :no_usable_threshold(tried) {
+    every trial in tried {
+      trial.outcome is not :fitted(_)
+        and is_true_of(trial, readings, quiet_gap, length, options.min_episodes)
+    }
+  }
+
+  claim if fails :no_usable_threshold(tried) and not readings.is_empty() {
+    not tried.is_empty() and if options.thresholds is some(given) { evidence.are_at(tried, given) }
   }
 
   check_input(readings, quiet_gap, options)
@@ -174,6 +182,16 @@ pub fn analyze(readings: [Reading], quiet_gap: Duration, options: Options = Opti
   proof episodes.order_is_ignored(found, in_order, readings, chosen, quiet_gap)
   fit = fit_peaks(found, chosen, record_years) else panic("the chosen threshold was fitted before")
   Analysis { episodes: found, evidence: weighed, record_years, fit }
+}
+
+spec fn is_valid(readings: [Reading], quiet_gap: Duration, options: Options) -> Bool {
+  quiet_gap >= 0s
+    and options.min_episodes >= 3
+    and (every reading in readings { reading.value.is_finite() })
+    and (if options.record_length is some(length) { length > 0s })
+    and if options.thresholds is some(given) {
+      given.size > 0 and every threshold in given { threshold.is_finite() }
+    }
 }
 
 // The record's length is the caller's, or else the time from the earliest reading to the latest.
@@ -299,11 +317,9 @@ fn in_years(length: Duration) -> F64 { length.float_seconds() / year.float_secon
 
 fn thresholds_to_try(in_order: [Reading], quiet_gap: Duration, options: Options) -> List<F64> {
   proved require episodes.is_in_time_order(in_order)
-  proved require every reading in in_order { reading.value.is_finite() }
-  proved require if options.thresholds is some(given) {
-    every threshold in given { threshold.is_finite() }
-  }
+  proved require is_valid(in_order, quiet_gap, options)
 
+  claim if not in_order.is_empty() { not result.is_empty() }
   claim every higher in 0..result.size {
     every lower in 0..higher { result[lower] < result[higher] }
   }

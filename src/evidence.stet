@@ -46,6 +46,12 @@ pub spec fn ascend(trials: [Trial]) -> Bool {
   }
 }
 
+// There's a trial at each of the thresholds, and at no other.
+pub spec fn are_at(trials: [Trial], thresholds: [F64]) -> Bool {
+  (every threshold in thresholds { trials.any(trial => trial.threshold == threshold) })
+    and (every trial in trials { thresholds.has(trial.threshold) })
+}
+
 pub spec fn is_lowest_steady(trials: [Trial], at: Int) -> Bool {
   is_steady(trials, at) and every lower in 0..at { not is_steady(trials, lower) }
 }

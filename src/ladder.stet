@@ -16,6 +16,7 @@ pub fn thresholds(readings: [Reading], quiet_gap: Duration, min_episodes: Int) -
   proved require every reading in readings { reading.value.is_finite() }
   require min_episodes >= 1
 
+  claim result.is_empty() == readings.is_empty()
   claim every threshold in result { not threshold.is_nan() }
 
   peaks = local_peaks(readings, quiet_gap).sorted()
@@ -35,6 +36,7 @@ pub fn thresholds(readings: [Reading], quiet_gap: Duration, min_episodes: Int) -
 // The values of the readings that are highest within a quiet gap on each side, or earliest among
 // the highest. Whatever the threshold, each episode's peak is one of these.
 fn local_peaks(readings: [Reading], quiet_gap: Duration) -> List<F64> {
+  claim result.is_empty() == readings.is_empty()
   claim every peak in result {
     any reading in readings { identical(reading.value, peak) }
   }
@@ -44,7 +46,18 @@ fn local_peaks(readings: [Reading], quiet_gap: Duration) -> List<F64> {
   // The positions of the readings that no later one has passed so far. Their values never rise.
   var unpassed = List<Size>()
   for at, reading in readings {
+    // The first unpassed reading is the highest so far, which is always a peak.
+    invariant at == 0 or (unpassed.size > 0 and is_peak[unpassed[0]])
+    invariant every later in 1..unpassed.size { unpassed[0] < unpassed[later] }
+    invariant every position in unpassed { position < at }
+    invariant every unseen in at..readings.size { is_peak[unseen] }
+
     while unpassed.last() is some(earlier) {
+      invariant unpassed.is_empty() or is_peak[unpassed[0]]
+      invariant every later in 1..unpassed.size { unpassed[0] < unpassed[later] }
+      invariant every position in unpassed { position < at }
+      invariant every unseen in at..readings.size { is_peak[unseen] }
+
       is_near = reading.time - readings[earlier].time <= quiet_gap
       if readings[earlier].value >= reading.value {
         if is_near { is_peak[at] = false }
@@ -60,6 +73,8 @@ fn local_peaks(readings: [Reading], quiet_gap: Duration) -> List<F64> {
 
   var peaks = List<F64>()
   for at, reading in readings {
+    invariant if is_peak[..at].has(true) { not peaks.is_empty() }
+
     if is_peak[at] { peaks.push(reading.value) }
   }
 
