@@ -84,7 +84,8 @@ pub type Analysis {
   pub readonly record_years: F64,
   fit: Fit,
 }
-  claim @fit.tail.threshold.is_finite()
+  claim @fit.tail.threshold.is_finite() and @fit.tail.scale.is_finite()
+  claim every episode in @episodes { episode.peak.value.is_finite() }
 
 // The chosen threshold, and what was fitted above it.
 pub fn Analysis.tail(self) -> Tail { @fit.tail }
@@ -248,6 +249,19 @@ pub fn Analysis.level(self, years: F64, confidence: F64 = 0.95) -> Level fails L
     result.warnings.has(:far_beyond_record) == (years > 4.0 * @record_years)
   }
 
+  claim if succeeds {
+    result.warnings.has(:unconfirmed_threshold) == not evidence.holds_up_to_half(@evidence)
+  }
+
+  claim if succeeds {
+    result.warnings.has(:abrupt_ceiling) == (@tail().shape <= -0.5)
+  }
+
+  claim if succeeds {
+    result.warnings.has(:coarse_readings)
+      == are_coarse(@episodes.map(episode => episode.peak.value), @tail().scale)
+  }
+
   if not years.is_finite() or years <= 0.0 { fail :invalid_years }
   if not (0.0 < confidence < 1.0) { fail :invalid_confidence }
   if years < @shortest_period() { fail :too_common(@shortest_period()) }
@@ -256,7 +270,8 @@ pub fn Analysis.level(self, years: F64, confidence: F64 = 0.95) -> Level fails L
   if years > far_beyond * @record_years { warnings.push(:far_beyond_record) }
   if not @evidence.is_confirmed() { warnings.push(:unconfirmed_threshold) }
   if @fit.tail.shape <= irregular_shape { warnings.push(:abrupt_ceiling) }
-  if @has_coarse_peaks() { warnings.push(:coarse_readings) }
+  peaks = @episodes.map(episode => episode.peak.value)
+  if has_coarse_steps(peaks, @fit.tail.scale) { warnings.push(:coarse_readings) }
 
   Level {
     years,
@@ -269,14 +284,39 @@ pub fn Analysis.level(self, years: F64, confidence: F64 = 0.95) -> Level fails L
 
 // Whether the peaks tie, in steps of more than a third of the tail's scale. Rounding that coarse
 // drags the fitted shape down, and so makes levels look safer than they are.
-fn Analysis.has_coarse_peaks(self) -> Bool {
-  var values = @episodes.map(episode => episode.peak.value).sorted()
-  values.dedup()
+fn has_coarse_steps(peaks: [F64], scale: F64) -> Bool {
+  proved require every peak in peaks { peak.is_finite() }
+  proved require not scale.is_nan()
+
+  claim result == are_coarse(peaks, scale)
+
+  values = peaks.sorted()
+  prove identical(values, peaks.sorted())
+  prove every value in values { value.is_finite() }
+  var has_tie = false
   for at in 1..values.size {
-    if values[at] - values[at - 1] <= @fit.tail.scale / 3.0 { return false }
+    invariant has_tie == any seen in 1..at { values[seen] == values[seen - 1] }
+    invariant every seen in 1..at {
+      values[seen] == values[seen - 1] or values[seen] - values[seen - 1] > scale / 3.0
+    }
+
+    if values[at] == values[at - 1] {
+      has_tie = true
+    } else if values[at] - values[at - 1] <= scale / 3.0 {
+      return false
+    }
   }
 
-  values.size < @episodes.size
+  has_tie
+}
+
+// Some peaks tie, and each step up from one peak to the next is over a third of the scale.
+spec fn are_coarse(peaks: [F64], scale: F64) -> Bool {
+  opaque
+  rising = peaks.sorted()
+  (any at in 1..rising.size { rising[at] == rising[at - 1] }) and every at in 1..rising.size {
+    rising[at] == rising[at - 1] or rising[at] - rising[at - 1] > scale / 3.0
+  }
 }
 
 // The mean number of years between episodes. A commoner level would be under the threshold, where

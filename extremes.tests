@@ -228,6 +228,22 @@ test "a record that's too short to show a steady shape says so" {
   expect ideal_decade(0.0, 45).level(10.0).warnings == [:unconfirmed_threshold]
 }
 
+test "a threshold is confirmed by a fit to half as many episodes, and by no more than half" {
+  (kept, is_confirmed) = each((29, false), (30, true), (40, true), (41, false))
+  peaks = ideal_excesses(0.0, each(80, 81))  // These fall, so `kept` of them pass `peaks[kept]`.
+  analysis = analyze(hourly(peaks), 0s, Options { ..ten_years, thresholds: [0.0, peaks[kept]] })
+  expect analysis.evidence.chosen == 0
+  expect analysis.level(10.0).warnings.has(:unconfirmed_threshold) == not is_confirmed
+}
+
+test "a ceiling is abrupt from a shape of -0.5 down" {
+  (shape, is_abrupt) = each((-0.5, true), (-0.49, false))
+  analysis = ideal_decade(shape, 1000)
+  expect analysis.tail().shape.is_near(-0.5, 0.01)
+  expect (analysis.tail().shape < -0.5) == is_abrupt
+  expect analysis.level(10.0).warnings.has(:abrupt_ceiling) == is_abrupt
+}
+
 test "readings from a meter that tops out get a warning" {
   capped = ideal_excesses(0.0, 400).map(excess => min(excess, 3.0))
   level = analyze(hourly(capped), 0s, ten_years).level(10.0)
@@ -240,6 +256,20 @@ test "coarsely rounded readings get a warning, and finely rounded ones don't" {
   fine = analyze(hourly(peaks.map(peak => peak.round_to(1))), 0s, ten_years).level(10.0)
   expect coarse.warnings.has(:coarse_readings)
   expect fine.warnings.is_empty() and fine.value.is_near(1000.0.ln(), 0.1)
+}
+
+test "rounding is coarse once its step is over a third of the scale" {
+  (step, is_coarse) = each((0.33, false), (0.35, true))
+  peaks = ideal_excesses(0.0, 1000).map(peak => (peak / step).round() * step)
+  analysis = analyze(hourly(peaks), 0s, ten_years)
+  expect 0.33 < analysis.tail().scale / 3.0 < 0.35
+  expect analysis.level(10.0).warnings.has(:coarse_readings) == is_coarse
+}
+
+test "peaks aren't coarse if none tie, or if any step is just a third of the scale" {
+  expect has_coarse_steps([5.0, 1.0, 3.0, 1.0], 3.0)
+  expect not has_coarse_steps([5.0, 1.0, 3.0], 3.0)
+  expect not has_coarse_steps([4.0, 1.0, 3.0, 1.0], 3.0)
 }
 
 test "a level that can't be given is refused" {

@@ -67,6 +67,15 @@ spec fn is_steady(trials: [Trial], at: Int) -> Bool {
     }
 }
 
+// A higher threshold than the chosen one was fitted, and left at most half as many episodes.
+pub spec fn holds_up_to_half(evidence: Evidence) -> Bool {
+  trials = evidence.trials
+  any higher in evidence.chosen + 1..trials.size {
+    trials[higher].outcome is :fitted(_)
+      and 2 * trials[higher].episode_count <= trials[evidence.chosen].episode_count
+  }
+}
+
 // Whether the two shapes differ by more than chance would explain. A trial with no fit has no say.
 fn Trial.contradicts(self, lower: Trial) -> Bool {
   @outcome is :fitted(own)
