@@ -32,9 +32,23 @@ pub fn Tail.return_period(self, level: F64) -> F64 fails CapacityProblem {
 fn Tail.years_between(self, level: F64) -> F64 {
   require level >= @threshold
 
-  excess = (level - @threshold) / @scale
+  // An overflow on the way would read as a ceiling, and make every rarer level too low.
+  height = level - @threshold
+  excess = if height.is_finite() {
+    height / @scale
+  } else {
+    level / @scale + (@threshold / @scale).abs()
+  }
+
   if @shape * excess <= -1.0 { return F64.infinity() }
-  rarity = if @shape == 0.0 { excess } else { (@shape * excess).log1p() / @shape }
+  rarity = if @shape == 0.0 {
+    excess
+  } else if (@shape * excess).is_finite() {
+    (@shape * excess).log1p() / @shape
+  } else {
+    ((2.0 * @shape).ln() + (level / 2.0 - @threshold / 2.0).ln() - @scale.ln()) / @shape
+  }
+
   rarity.exp() / @episodes_per_year
 }
 

@@ -22,7 +22,16 @@ test "a negative shape puts a ceiling on levels" {
 }
 
 test "a level that's too large for a float is infinite" {
-  expect with_shape(2.0).bare_level(1e300) == F64.infinity()
+  tail = Tail { ..with_shape(2.0), scale: each(7.0, 1.0, 1e-200) }
+  expect tail.bare_level(1e300) == F64.infinity()
+}
+
+test "a level that fits in a float is found, even if its distance from the threshold doesn't" {
+  small_scale = Tail { threshold: 0.0, scale: 1e-200, shape: 2.0, episodes_per_year: 1.0 }
+  expect (small_scale.bare_level(1e200) / 5e199).is_near(1.0, 1e-9)
+
+  low_threshold = Tail { threshold: -1e308, scale: 1e307, shape: 1.0, episodes_per_year: 1.0 }
+  expect (low_threshold.bare_level(21.0) / 1e308).is_near(1.0, 1e-9)
 }
 
 type Tenths = Int where -10 <= it <= 30
