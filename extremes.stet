@@ -246,6 +246,10 @@ pub fn Analysis.level(self, years: F64, confidence: F64 = 0.95) -> Level fails L
   claim if succeeds { identical(result.value, @tail().bare_level(years)) }
   claim if succeeds { result.interval.low <= result.value <= result.interval.high }
   claim if succeeds {
+    identical(result.interval, @fit.level_interval(years, confidence))
+  }
+
+  claim if succeeds {
     result.warnings.has(:far_beyond_record) == (years > 4.0 * @record_years)
   }
 

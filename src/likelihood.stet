@@ -100,7 +100,13 @@ fn Fit.interval(
 ) -> Interval {
   claim if not estimate.is_nan() { result.low <= estimate <= result.high }
 
-  cutoff = @likelihood - allowed_loss(confidence) / F64(@excesses.size)
+  // An end is never short of what its search found, and is infinite if that found nothing.
+  claim if not estimate.is_nan() {
+    result.low <= (@interval_end(@cutoff(confidence), :lower, furthest) else -F64.infinity())
+      and result.high >= (@interval_end(@cutoff(confidence), :upper, furthest) else F64.infinity())
+  }
+
+  cutoff = @cutoff(confidence)
 
   // If plausible tails run past the end of the search, then no end that it found could be trusted.
   if Family(@excesses, last_bend).best_likelihood() >= cutoff {
@@ -108,21 +114,32 @@ fn Fit.interval(
   }
 
   // The fitted tail is plausible too, which keeps rounding from leaving it out of a tiny interval.
+  // But it mustn't stand in for an end that wasn't found, which would read as certainty.
   Interval {
-    low: min(estimate, @interval_end(cutoff, :lower, furthest)),
-    high: max(estimate, @interval_end(cutoff, :upper, furthest)),
+    low: min(estimate, @interval_end(cutoff, :lower, furthest) else -F64.infinity()),
+    high: max(estimate, @interval_end(cutoff, :upper, furthest) else F64.infinity()),
   }
 }
 
-fn Fit.interval_end(self, cutoff: F64, side: Side, furthest: fn(Family, F64, Side) -> F64) -> F64 {
+// The lowest log-likelihood that a plausible tail has.
+fn Fit.cutoff(self, confidence: F64) -> F64 {
+  @likelihood - allowed_loss(confidence) / F64(@excesses.size)
+}
+
+// Returns none if the search finds no plausible tail.
+fn Fit.interval_end(self, cutoff: F64, side: Side, furthest: fn(Family, F64, Side) -> F64) -> F64? {
+  claim if result is some(end) { not end.is_nan() }
+
   // With many peaks, the plausible bends around a summit may all lie between two of the usual ones.
   var knots = (bends + @summits).sorted()
   knots.dedup()
 
-  height = search.highest(knots, bend => {
+  height = try search.highest(knots, bend => {
     family = Family(@excesses, bend)
     if family.best_likelihood() < cutoff { return -F64.infinity() }
-    side.sign * furthest(family, family.free_likelihood - cutoff, side)
+
+    // A lower end that's too large for a float still counts as found.
+    max(side.sign * furthest(family, family.free_likelihood - cutoff, side), -F64.max_value())
   })
 
   side.sign * height
@@ -191,7 +208,8 @@ fn Family.furthest_excess(self, rarity: F64, budget: F64, side: Side) -> F64 {
     side.sign * @scale(shrink) * (rarity + shift_losing(budget - loss(shrink), side))
   })
 
-  reach = side.sign * height
+  // A search that finds nothing rules nothing out.
+  reach = side.sign * (height else F64.infinity())
   if @ratio == 0.0 { reach } else { (@ratio * reach).expm1() / @ratio }
 }
 

@@ -114,3 +114,39 @@ test "an interval that the peaks can't bound is endless" {
   interval = fitted([1.0, 2.0, 9.0]).level_interval(50.0, 1.0 - 1e-15)
   expect interval == Interval { low: -F64.infinity(), high: F64.infinity() }
 }
+
+test "an end that the search doesn't find is endless, and isn't the estimate" {
+  (lost, expected) = each(
+    (Side.lower, Interval { low: -F64.infinity(), high: 6.0 }),
+    (Side.upper, Interval { low: 4.0, high: F64.infinity() }),
+  )
+
+  interval = fitted(ideal_excesses(0.0, 40)).interval(5.0, 0.95, (_, _, side) => {
+    if side == lost { F64.nan() } else { 5.0 + side.sign }
+  })
+
+  expect interval == expected
+}
+
+test "a lower end that's too large for a float is the largest float" {
+  interval = fitted(ideal_excesses(3.0, 100)).level_interval(1e300, 0.95)
+  expect interval == Interval { low: F64.max_value(), high: F64.infinity() }
+}
+
+// Widening could only put an end at the estimate, and a failed search only at infinity.
+test "the search itself finds an end on each side of the estimate" {
+  shape = each(-1.5, -0.7, -0.2, 0.0, 0.5, 2.0)
+  (count, seed) = each((3, 1), (5, 2), (30, 3), (30, 4), (300, 5))
+  found = fitted(random_excesses(shape, count, u64(seed)))
+  for periods in [1.0, 1.5, 500.0] {
+    years = periods / found.tail.episodes_per_year
+    estimate = found.tail.bare_level(years)
+    var inner = Interval { low: estimate, high: estimate }
+    for confidence in [0.01, 0.5, 0.95] {
+      outer = found.level_interval(years, confidence)
+      expect outer.low.is_finite() and outer.low < inner.low
+      expect outer.high.is_finite() and outer.high > inner.high
+      inner = outer
+    }
+  }
+}

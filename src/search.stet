@@ -26,12 +26,11 @@ pub fn summits(knots: [F64], height_at: fn(F64) -> F64) -> List<Point> {
   found
 }
 
-// Returns the height of the highest summit, or minus infinity if the function is defined at no
-// knot.
-pub fn highest(knots: [F64], height_at: fn(F64) -> F64) -> F64 {
-  claim not result.is_nan()
+// Returns the height of the highest summit, or none if the function is defined at no knot.
+pub fn highest(knots: [F64], height_at: fn(F64) -> F64) -> F64? {
+  claim if result is some(height) { not height.is_nan() }
 
-  summits(knots, height_at).map(summit => summit.height).max() else -F64.infinity()
+  summits(knots, height_at).map(summit => summit.height).max()
 }
 
 // A golden-section search. It only compares probes with the best point so far, and never with each

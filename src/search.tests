@@ -11,7 +11,7 @@ test "a top may be at either end" {
 
 test "a top is found at the edge of a narrow range where the function is defined" {
   top = highest([0.0, 1.0, 2.0], x => if 0.999 < x < 1.002 { x } else { -F64.infinity() })
-  expect top.is_near(1.002, 1e-8)
+  expect top is some(height) and height.is_near(1.002, 1e-8)
 }
 
-expect highest([0.0, 1.0], _ => -F64.infinity()) == -F64.infinity()
+expect highest([0.0, 1.0], _ => -F64.infinity()) is none
