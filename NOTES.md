@@ -1,6 +1,7 @@
 # Notes
 
 ## Open questions
+- **Rule 8 isn't met on bell-shaped load. Should intervals be widened, or the rule be limited to Pareto tails?** There, a 95% interval holds the true 50-year level 85 times in 100 with a day-to-day correlation of 0.7 and a gap of 3 days, and 72 with independent days and no gap (2,000 records each). About nine misses in ten are too low. Grouping isn't the cause: such a tail only slowly becomes Pareto. A cure, such as a higher threshold or a wider interval, would change answers that earlier tickets fixed. So the answers and the rule stand, and README.md warns of it.
 - **Should `bare_level` refuse a period that's shorter than the time between episodes?** It gives the threshold there, though the level for such a period would be lower. `level` refuses that period.
 
 ## Rules that must always hold
@@ -11,7 +12,7 @@
 5. Of the others, the chosen threshold is the lowest at which the shape has stopped changing, and the evidence shows it. If the shape never steadies, it's the lowest that no higher one contradicts, and every level carries a warning.
 6. A rarer level is never lower than a commoner one.
 7. A level far beyond the record's length carries a warning. Far beyond is more than four record lengths.
-8. An interval holds its estimate, and holds the true level about as often as it says.
+8. An interval holds its estimate, and holds the true level about as often as it says. Today the second half is only met where the peaks' tail is Pareto, at about 92 times in 100 for a 95% interval. Elsewhere it misses more, mostly too low: see the first open question.
 9. A higher capacity is never said to be passed more often than a lower one, beyond rounding, and one under the threshold gets no figure.
 
 ## Other rules
@@ -25,4 +26,4 @@
 - If nothing can be chosen and any threshold's verdict is that its episodes run together, the refusal gives that reason, whatever the other verdicts are.
 - A threshold whose peaks are all equal has no fit. It's never chosen, and doesn't count against a lower one.
 - For a period near the shortest, an interval may reach below the threshold. That end extends the tail downward, and is rough.
-- A level that's too large for a float is infinite, and so are both ends of an interval that the peaks can't bound.
+- A level that's too large for a float is infinite, and so are both ends of an interval that the peaks can't bound, and any end that the search doesn't find. A lower end that's too large for a float is the largest float.

@@ -25,6 +25,10 @@ pub fn hourly(values: [F64]) -> List<Reading> {
   List.filled_by(values.size, at => Reading { time: hour(at), value: values[at] })
 }
 
+pub fn daily(values: [F64]) -> List<Reading> {
+  List.filled_by(values.size, at => Reading { time: hour(24 * at), value: values[at] })
+}
+
 // A daily load that's high in summer and low in winter and at weekends, with noise that lingers.
 pub fn seasonal(seed: Int, days: Size) -> List<Reading> {
   var state = seed, noise = 0.0, readings = List<Reading>()
