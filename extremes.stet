@@ -243,6 +243,8 @@ pub fn Analysis.level(self, years: F64, confidence: F64 = 0.95) -> Level fails L
       and years > 0.0
       and not (years < @shortest_period())
       and 0.0 < confidence < 1.0)
+  claim if fails :too_common(shortest) { shortest == @shortest_period() }
+  claim if succeeds { result.years == years and result.confidence == confidence }
   claim if succeeds { identical(result.value, @tail().bare_level(years)) }
   claim if succeeds { result.interval.low <= result.value <= result.interval.high }
   claim if succeeds {
@@ -325,7 +327,11 @@ spec fn are_coarse(peaks: [F64], scale: F64) -> Bool {
 
 // The mean number of years between episodes. A commoner level would be under the threshold, where
 // the tail says nothing.
-pub fn Analysis.shortest_period(self) -> F64 { 1.0 / @fit.tail.episodes_per_year }
+pub fn Analysis.shortest_period(self) -> F64 {
+  claim identical(result, 1.0 / @tail().episodes_per_year)
+
+  1.0 / @fit.tail.episodes_per_year
+}
 
 pub proof fn rarer_is_never_lower(
   analysis: Analysis,

@@ -84,6 +84,7 @@ test "in a record of any length, about one peak passes the level for that length
 
   expect analysis.record_years == F64(years)
   expect analysis.tail().episodes_per_year == 200.0 / F64(years)
+  expect analysis.shortest_period().is_near(F64(years) / 200.0, 1e-12)
   level = analysis.level(F64(years))
   expect peaks.count(peak => peak > level.value) == 1
   expect analysis.level(4.0 * F64(years)).warnings.is_empty()

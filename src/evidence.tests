@@ -39,6 +39,15 @@ test "the more episodes two thresholds share, the closer their shapes have to be
   expect weighed([trial(10.0, 110, shape, 0.19), higher]).chosen == 1
 }
 
+test "each side of an interval is narrowed by the root of the share of episodes that it lacks" {
+  shape = Shape { value: 1.0, interval: Interval { low: 0.0, high: 5.0 } }
+  expect shape.leeway(75, 100) == Interval { low: 0.5, high: 3.0 }
+
+  // A higher threshold may split episodes, and so leave more of them.
+  expect shape.leeway(100, 75) == Interval { low: 0.5, high: 3.0 }
+  expect shape.leeway(100, 100) == Interval { low: 1.0, high: 1.0 }
+}
+
 test "agreement between thresholds that share most of their episodes confirms nothing" {
   evidence = weighed([trial(10.0, 61, 0.0, 0.3), trial(20.0, 31, 0.0, 0.4)])
   expect evidence.chosen == 0 and not evidence.is_confirmed()

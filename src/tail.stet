@@ -62,6 +62,9 @@ pub fn Tail.bare_level(self, years: F64) -> F64 {
 
   claim result >= @threshold
 
+  // A capacity that's built to this level is never said to be passed sooner.
+  claim if result.is_finite() { @return_period(result) >= years }
+
   F64.from_ordered_bits(@bisect(years, @threshold.ordered_bits(), F64.infinity().ordered_bits()))
 }
 
@@ -72,6 +75,7 @@ fn Tail.bisect(self, years: F64, low: u64, high: u64) -> u64 {
   decreases high - low
 
   claim low <= result <= high
+  claim result == high or @years_between(F64.from_ordered_bits(result)) >= years
 
   if low == high { return low }
   middle = low + (high - low) / 2

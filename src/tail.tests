@@ -9,6 +9,15 @@ test "a level matches the usual formula" {
   expect with_shape(shape).bare_level(years).is_near(expected, expected * 1e-12)
 }
 
+test "levels and return periods match the formula however rare or common episodes are" {
+  rate = each(1e-4, 0.5, 3.0, 1e4, 1e9)
+  tail = Tail { ..with_shape(0.5), episodes_per_year: rate }
+
+  // One peak in 100 passes 30 + 7 / 0.5 * (√100 - 1).
+  expect tail.bare_level(100.0 / rate).is_near(156.0, 1e-10)
+  expect (tail.return_period(156.0) * rate).is_near(100.0, 1e-10)
+}
+
 test "a shape at or near zero gives an exponential tail" {
   expect with_shape(each(0.0, 1e-18, -1e-18))
     .bare_level(50.0)
