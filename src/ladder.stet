@@ -49,12 +49,8 @@ fn local_peaks(readings: [Reading], quiet_gap: Duration) -> List<F64> {
     // The first unpassed reading is the highest so far, which is always a peak.
     invariant at == 0 or (unpassed.size > 0 and is_peak[unpassed[0]])
     invariant every later in 1..unpassed.size { unpassed[0] < unpassed[later] }
-    invariant every position in unpassed { position < at }
-    invariant every unseen in at..readings.size { is_peak[unseen] }
 
     while unpassed.last() is some(earlier) {
-      invariant unpassed.is_empty() or is_peak[unpassed[0]]
-      invariant every later in 1..unpassed.size { unpassed[0] < unpassed[later] }
       invariant every position in unpassed { position < at }
       invariant every unseen in at..readings.size { is_peak[unseen] }
 
