@@ -130,6 +130,9 @@ fn Fit.cutoff(self, confidence: F64) -> F64 {
 fn Fit.interval_end(self, cutoff: F64, side: Side, furthest: fn(Family, F64, Side) -> F64) -> F64? {
   claim if result is some(end) { not end.is_nan() }
 
+  // The minus infinity that marks an implausible family never passes for an end.
+  claim if result is some(end) { side.sign * end > -F64.infinity() }
+
   // With many peaks, the plausible bends around a summit may all lie between two of the usual ones.
   var knots = (bends + @summits).sorted()
   knots.dedup()

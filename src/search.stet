@@ -10,7 +10,7 @@ const climbing_steps = 44
 // Returns the top of each hill that shows at the `knots`, which ascend. The function may return
 // minus infinity where it isn't defined.
 pub fn summits(knots: [F64], height_at: fn(F64) -> F64) -> List<Point> {
-  claim every summit in result { not summit.height.is_nan() }
+  claim every summit in result { summit.height > -F64.infinity() }
 
   points = knots.map(at => Point { at, height: height_at(at) })
   var found = List<Point>()
@@ -28,7 +28,7 @@ pub fn summits(knots: [F64], height_at: fn(F64) -> F64) -> List<Point> {
 
 // Returns the height of the highest summit, or none if the function is defined at no knot.
 pub fn highest(knots: [F64], height_at: fn(F64) -> F64) -> F64? {
-  claim if result is some(height) { not height.is_nan() }
+  claim if result is some(height) { height > -F64.infinity() }
 
   summits(knots, height_at).map(summit => summit.height).max()
 }
@@ -36,6 +36,8 @@ pub fn highest(knots: [F64], height_at: fn(F64) -> F64) -> F64? {
 // A golden-section search. It only compares probes with the best point so far, and never with each
 // other, so it can't get lost where the function isn't defined.
 fn climb(start: Point, from: F64, to: F64, height_at: fn(F64) -> F64) -> Point {
+  claim if start.height > -F64.infinity() { result.height >= start.height }
+
   var best = start, low = from, high = to
   for _ in 0..climbing_steps {
     far_end = if high - best.at > best.at - low { high } else { low }
