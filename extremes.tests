@@ -1,5 +1,7 @@
 import random
-import ./src/samples { hour, hourly, ideal_excesses, pareto_excess, random_excesses, seasonal }
+import ./src/samples {
+  daily, hour, hourly, ideal_excesses, pareto_excess, random_excesses, seasonal,
+}
 
 const ten_years = Options { record_length: year * 10 }
 
@@ -309,4 +311,21 @@ test "a capacity from the threshold up has a return period" {
   tail = analyze(heavy_record(), 72h, Options { thresholds: [110.0] }).tail()
   expect tail.return_period(110.0).to_fixed(6) == "0.061517"
   expect tail.return_period(109.999) fails :under_threshold(_)
+}
+
+// Ten years of daily load that's zero except on its busy days.
+fn mostly_idle(busy_days: Size) -> List<Reading> {
+  daily(random_excesses(0.3, busy_days, 199) + List.filled(3653 - busy_days, 0.0))
+}
+
+test "a load that's mostly idle gets its levels from its busy days" {
+  analysis = analyze(mostly_idle(100), 0s)
+  expect analysis.level(50.0).value > 24.4  // The record's highest.
+  expect analysis.tail().threshold > 0.0
+  expect analysis.evidence.trials[0].episode_count == 3653
+  expect analysis.evidence.trials[0].outcome == :no_fit
+}
+
+test "idle days don't make up for too few busy ones" {
+  expect analyze(mostly_idle(25), 0s) fails :no_usable_threshold(_)
 }
