@@ -207,3 +207,22 @@ test "the ends of an interval rise with rarity too" {
   expect intervals.map(interval => interval.low).is_sorted()
   expect intervals.map(interval => interval.high).is_sorted()
 }
+
+// A ten-year record should pass its 50-year level 0.2 times, so three times would refute it.
+test "however many peaks share one usual value, the record doesn't refute its own 50-year level" {
+  set_time_limit(120s)
+  unusual_count = each(5, 15, 29, 30, 45, 60, 100, 150, 400)
+  shape = each(-0.2, 0.0, 0.3)
+  (dip_count, thresholds): (Size, List<F64>?) = each((0, none), (3, none), (3, [99.9, 100.0]))
+  for seed in 0..3 {
+    unusual = random_excesses(shape, unusual_count, u64(seed)).map(excess => 100.0 + excess)
+    loads = unusual + List.filled(dip_count, 99.95) + List.filled(2000, 100.0)
+    analysis = analyze(daily(loads), 0s, Options { thresholds, record_length: year * 10 }) catch _ {
+      expect unusual_count < 30
+      continue
+    }
+
+    high = analysis.level(50.0).interval.high
+    expect loads.count(load => load > high) < 3
+  }
+}
