@@ -11,7 +11,7 @@ import ./likelihood { Interval }
 pub data Shape { value: F64, interval: Interval }
 
 // `episodes_run_together` means that there were enough, but they filled more than half of the
-// record. `no_fit` means that the peaks were all equal, or too widely spread for floats.
+// record. `no_fit` means that the peaks were nearly all equal, or too widely spread for floats.
 pub type Outcome = too_few_episodes | episodes_run_together | no_fit | fitted(Shape)
 
 // What came of trying one threshold.

@@ -6,6 +6,7 @@
 
 import ./search
 import ./tail { Tail }
+import ./ties
 
 // The search runs over a tail's "bend", which is ln(1 + shape / scale) when the largest excess is
 // the unit. Every bend gives a tail that reaches the largest peak. These are densest around the
@@ -31,8 +32,8 @@ pub type Fit {
   likelihood: F64,
 }
 
-// Returns none if no tail is the likeliest. That's when the peaks are all equal, or are spread over
-// more orders of magnitude than floats can follow.
+// Returns none if no tail describes the peaks. That's when they're nearly all equal, or are spread
+// over more orders of magnitude than floats can follow.
 pub fn fit(peaks: [F64], threshold: F64, record_years: F64) -> Fit? {
   require every peak in peaks { peak > threshold }
 
@@ -45,7 +46,7 @@ pub fn fit(peaks: [F64], threshold: F64, record_years: F64) -> Fit? {
   }
 
   unit = (try peaks.max()) - threshold
-  if not unit.is_finite() or peaks.min() == peaks.max() { return none }
+  if not unit.is_finite() or ties.are_nearly_all_equal(peaks) { return none }
   excesses = peaks.map(peak => (peak - threshold) / unit)
 
   summits = search.summits(bends, bend => Family(excesses, bend).best_likelihood())
