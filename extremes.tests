@@ -1,6 +1,6 @@
 import random
 import ./src/samples {
-  daily, hour, hourly, ideal_excesses, pareto_excess, random_excesses, seasonal,
+  daily, hour, hourly, metered, ideal_excesses, pareto_excess, random_excesses, seasonal, tenths,
 }
 
 const ten_years = Options { record_length: year * 10 }
@@ -328,4 +328,15 @@ test "a load that's mostly idle gets its levels from its busy days" {
 
 test "idle days don't make up for too few busy ones" {
   expect analyze(mostly_idle(25), 0s) fails :no_usable_threshold(_)
+}
+
+test "loads that are differences of a meter's totals get a level near their highest" {
+  loads = metered(tenths(0.5, 3653, 194), 0.0)
+  expect loads.max() == 4.0
+  expect 4.0 < analyze(daily(loads), 0s).level(50.0).value < 6.0
+}
+
+test "differences of a coarse meter's totals get the warning" {
+  level = analyze(daily(metered(tenths(0.1, 3653, 1), 1000.0)), 0s).level(10.0)
+  expect level.warnings == [:coarse_readings]
 }

@@ -44,3 +44,21 @@ pub fn seasonal(seed: Int, days: Size) -> List<Reading> {
 }
 
 expect seasonal(11, 2).map(reading => reading.value.to_fixed(3)) == ["94.003", "101.370"]
+
+// The loads as worked out from a meter's running total, which shows tenths and begins at `start`.
+// Loads that should be equal then differ in their last digits.
+pub fn metered(loads: [F64], start: F64) -> List<F64> {
+  var total = start, differences = List<F64>()
+  for load in loads {
+    next = (total + load).round_to(1)
+    differences.push(next - total)
+    total = next
+  }
+
+  differences
+}
+
+// Exponential loads, rounded to tenths.
+pub fn tenths(scale: F64, count: Size, seed: u64) -> List<F64> {
+  random_excesses(0.0, count, seed).map(excess => (scale * excess).round_to(1))
+}
