@@ -2,7 +2,7 @@
 
 import random
 import ../extremes { Analysis, Options, Problem, Reading, analyze, year }
-import ../src/samples { daily, hour, hourly, pareto_excess, random_excesses }
+import ../src/samples { daily, hour, hourly, metered, pareto_excess, random_excesses, tenths }
 
 // Ten years of peaks that arrive at random, 12 times a year on average.
 fn random_decade(shape: F64, seed: u64) -> List<Reading> {
@@ -224,5 +224,22 @@ test "however many peaks share one usual value, the record doesn't refute its ow
 
     high = analysis.level(50.0).interval.high
     expect loads.count(load => load > high) < 3
+  }
+}
+
+// The evidence and the 50-year level as a user would read them, or else the refusal.
+fn report(loads: [F64]) -> Text {
+  analysis = analyze(daily(loads), 0s) catch problem { return "{problem}" }
+  "{analysis.evidence}\n{analysis.level(50.0)}"
+}
+
+test "float error in the readings changes nothing that's printed" {
+  set_time_limit(120s)
+  scale = each(0.02, 0.05, 0.1, 0.5, 2.0)
+  (base, cap) = each((0.0, 99.0), (12.3, 99.0), (0.0, 1.3))
+  start = each(0.0, 1e4, 1e7)
+  for seed in 0..3 {
+    loads = tenths(scale, 1000, u64(seed)).map(load => min(base + load, cap).round_to(1))
+    expect report(metered(loads, start)) == report(loads)
   }
 }
