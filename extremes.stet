@@ -9,6 +9,7 @@ import ./src/ladder
 import ./src/levels
 import ./src/likelihood { Fit }
 import ./src/tail
+import ./src/ties
 
 pub type Reading = episodes.Reading
 pub type Episode = episodes.Episode
@@ -296,9 +297,7 @@ fn has_coarse_steps(peaks: [F64], scale: F64) -> Bool {
 
   claim result == are_coarse(peaks, scale)
 
-  values = peaks.sorted()
-  prove identical(values, peaks.sorted())
-  prove every value in values { value.is_finite() }
+  values = ties.sorted_and_tied(peaks)
   var has_tie = false
   for at in 1..values.size {
     invariant has_tie == any seen in 1..at { values[seen] == values[seen - 1] }
@@ -319,7 +318,7 @@ fn has_coarse_steps(peaks: [F64], scale: F64) -> Bool {
 // Some peaks tie, and each step up from one peak to the next is over a third of the scale.
 spec fn are_coarse(peaks: [F64], scale: F64) -> Bool {
   opaque
-  rising = peaks.sorted()
+  rising = ties.sorted_and_tied(peaks)
   (any at in 1..rising.size { rising[at] == rising[at - 1] }) and every at in 1..rising.size {
     rising[at] == rising[at - 1] or rising[at] - rising[at - 1] > scale / 3.0
   }

@@ -5,6 +5,7 @@
 // episodes.
 
 import ./episodes { Reading }
+import ./ties
 
 const rung_count = 20
 
@@ -19,9 +20,8 @@ pub fn thresholds(readings: [Reading], quiet_gap: Duration, min_episodes: Int) -
   claim result.is_empty() == readings.is_empty()
   claim every threshold in result { not threshold.is_nan() }
 
-  peaks = local_peaks(readings, quiet_gap).sorted()
+  peaks = ties.sorted_and_tied(local_peaks(readings, quiet_gap))
   if peaks.is_empty() { return [] }
-  prove every peak in peaks { peak.is_finite() }
 
   total = F64(peaks.size)
   fewest = min(F64(min_episodes), total)

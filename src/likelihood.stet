@@ -46,7 +46,7 @@ pub fn fit(peaks: [F64], threshold: F64, record_years: F64) -> Fit? {
   }
 
   unit = (try peaks.max()) - threshold
-  if not unit.is_finite() or ties.are_nearly_all_equal(peaks) { return none }
+  if not unit.is_finite() or ties.are_nearly_all_equal(peaks, threshold) { return none }
   excesses = peaks.map(peak => (peak - threshold) / unit)
 
   summits = search.summits(bends, bend => Family(excesses, bend).best_likelihood())

@@ -1,5 +1,15 @@
 test "peaks are nearly all equal once more than nine in ten are, wherever the others lie" {
   others = each([1.0, 2.0], [1.0, 8.0], [8.0, 9.0])
-  expect not are_nearly_all_equal(List.filled(18, 5.0) + others)
-  expect are_nearly_all_equal(List.filled(19, 5.0) + others)
+  expect not are_nearly_all_equal(List.filled(18, 5.0) + others, 0.0)
+  expect are_nearly_all_equal(List.filled(19, 5.0) + others, 0.0)
+}
+
+test "peaks that differ by float error are tied, whether lowest, highest or between" {
+  expect sorted_and_tied([0.1 + 0.2, 0.7 + 1e-9, 0.1 + 1e-9, 0.3, 0.7, 0.1])
+    == [0.1, 0.1, 0.3, 0.3, 0.7, 0.7]
+}
+
+test "peaks aren't tied just because they're far from zero, or from an outlier" {
+  peaks = each([1e9, 1e9 + 0.5, 1e9 + 2.0], [1.0, 1.5, 1e30], [-1e30, 1.0, 1.5])
+  expect sorted_and_tied(peaks) == peaks
 }
