@@ -340,3 +340,9 @@ test "differences of a coarse meter's totals get the warning" {
   level = analyze(daily(metered(tenths(0.1, 3653, 1), 1000.0)), 0s).level(10.0)
   expect level.warnings == [:coarse_readings]
 }
+
+test "shapes that are all -1 don't differ" {
+  evidence = analyze(daily(random_excesses(-3.0, 40, 1496)), 0s).evidence
+  expect evidence.trials.all(trial => trial.outcome is :fitted(shape) and shape.value < -0.999999)
+  expect evidence.chosen == 0 and not "{evidence}".contains("differs")
+}
