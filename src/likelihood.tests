@@ -150,3 +150,11 @@ test "the search itself finds an end on each side of the estimate" {
     }
   }
 }
+
+test "a shape or an interval's end is either exactly -1 or clearly above it" {
+  excesses = random_excesses(each(-3.0, -1.0, -0.7, 0.0), each(3, 10, 40, 200), u64(each(0..10)))
+  found = fitted(excesses)
+  for shape in [found.tail.shape, found.shape_interval(0.95).low] {
+    expect shape == -1.0 or shape > -1.0 + 1e-9
+  }
+}
