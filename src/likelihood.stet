@@ -178,7 +178,11 @@ fn Family.new(excesses: [F64], bend: F64) -> Family {
 }
 
 fn Family.scale(self, shrink: F64) -> F64 { @free_scale * (-shrink).exp() }
-fn Family.shape(self, shrink: F64) -> F64 { @ratio * @scale(shrink) }
+
+// The lowest shape is exact, so that two fits that both have it agree.
+fn Family.shape(self, shrink: F64) -> F64 {
+  if shrink <= @least_shrink() { -1.0 } else { @ratio * @scale(shrink) }
+}
 
 // The shrink that brings the shape up to -1. Lower shapes are left out, because they make the
 // likelihood of any peaks grow without limit as the ceiling nears the largest.
