@@ -346,3 +346,12 @@ test "shapes that are all -1 don't differ" {
   expect evidence.trials.all(trial => trial.outcome is :fitted(shape) and shape.value < -0.999999)
   expect evidence.chosen == 0 and not "{evidence}".contains("differs")
 }
+
+test "a caller's threshold that readings pass only by float error is passed over" {
+  // As floats, 12 * 0.1 is just over 1.2, and 24 * 0.1 is just over 2.4.
+  loads = random_excesses(0.0, 3653, 1).map(excess => (7.0 * excess).round() * 0.1)
+  analysis = analyze(daily(loads), 0s, Options { thresholds: [1.0, 1.2, 2.0, 2.4] })
+  expect analysis.level(50.0).value.to_fixed(2) == "6.13"
+  expect analysis.evidence.trials.map(trial => trial.outcome == :no_fit)
+    == [false, true, false, true]
+}
