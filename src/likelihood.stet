@@ -32,8 +32,8 @@ pub type Fit {
   likelihood: F64,
 }
 
-// Returns none if no tail describes the peaks. That's when they're nearly all equal, or are spread
-// over more orders of magnitude than floats can follow.
+// Returns none if no tail describes the peaks. That's when they're nearly all equal, or their
+// excesses are spread over too many orders of magnitude.
 pub fn fit(peaks: [F64], threshold: F64, record_years: F64) -> Fit? {
   require every peak in peaks { peak > threshold }
 
@@ -57,6 +57,7 @@ pub fn fit(peaks: [F64], threshold: F64, record_years: F64) -> Fit? {
   shrink = family.best_shrink()
   scale = family.scale(shrink) * unit
   if scale == 0.0 or not scale.is_finite() { return none }
+  if has_collapsed(family.scale(shrink), excesses) { return none }
 
   Fit {
     tail: Tail {
@@ -70,6 +71,13 @@ pub fn fit(peaks: [F64], threshold: F64, record_years: F64) -> Fit? {
     summits: summits.map(summit => summit.at),
     likelihood: best.height,
   }
+}
+
+// Whether over a tenth of the excesses are more than 10,000 times the scale, which takes a shape
+// of about 5. When some peaks pass the threshold only by float error, the likeliest tail shrinks
+// its scale to that error, and needs such a shape to reach the others.
+fn has_collapsed(scale: F64, excesses: [F64]) -> Bool {
+  10 * excesses.count(excess => excess > 10_000.0 * scale) > excesses.size
 }
 
 pub fn Fit.shape_interval(self, confidence: F64) -> Interval {
