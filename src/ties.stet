@@ -25,10 +25,11 @@ pub fn sorted_and_tied(peaks: [F64]) -> List<F64> {
   claim every at in 0..peaks.size { is_within_a_millionth(result[at], peaks.sorted()[at]) }
 
   var rising = peaks.sorted()
-  if rising.is_empty() { return rising }
+  lowest = rising.first() else return rising
 
-  // The lowest peak has nothing below it, so the whole range stands in.
-  var step = rising[rising.size - 1] - rising[0]
+  // The lowest peak has nothing below it, so it borrows the step above.
+  above = rising.first_where(peak => not are_equal(lowest, peak, F64.infinity())) else lowest
+  var step = above - lowest
   for at in 1..rising.size {
     if are_equal(rising[at - 1], rising[at], step) {
       rising[at] = rising[at - 1]

@@ -10,6 +10,11 @@ test "peaks that differ by float error are tied, whether lowest, highest or betw
 }
 
 test "peaks aren't tied just because they're far from zero, or from an outlier" {
-  peaks = each([1e9, 1e9 + 0.5, 1e9 + 2.0], [1.0, 1.5, 1e30], [-1e30, 1.0, 1.5])
+  peaks = each(
+    [1e9, 1e9 + 0.5, 1e9 + 2.0],
+    [1.0, 1.5, 1e30],
+    [-1e30, 1.0, 1.5],
+    [100.0, 100.00001, 100.5, 900.0],
+  )
   expect sorted_and_tied(peaks) == peaks
 }
