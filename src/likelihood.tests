@@ -158,3 +158,9 @@ test "a shape or an interval's end is either exactly -1 or clearly above it" {
     expect shape == -1.0 or shape > -1.0 + 1e-9
   }
 }
+
+test "an interval that fits in a float is found, even if its count of units doesn't" {
+  found = fitted(ideal_excesses(2.0, 500).map(excess => excess * 1e-200))
+  interval = found.level_interval(1e200, 0.95)
+  expect interval.low < found.tail.bare_level(1e200) and interval.high.is_finite()
+}

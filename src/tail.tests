@@ -58,3 +58,9 @@ test "a higher capacity is never passed more often than a lower one" (
     longest = max(longest, years)
   }
 }
+
+test "levels keep rising when the count of episodes in the period overflows" {
+  tail = Tail { threshold: 0.0, scale: 1.0, shape: 0.0, episodes_per_year: 1e4 }
+  expect tail.bare_level(1e308).is_near(312.0 * 10.0.ln(), 1e-9)
+  expect tail.bare_level(F64.infinity()) == F64.infinity()
+}
