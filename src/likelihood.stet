@@ -90,8 +90,24 @@ pub fn Fit.level_interval(self, years: F64, confidence: F64) -> Interval {
 
   rarity = @tail.episodes_per_year.ln() + years.ln()
   @interval(@tail.bare_level(years), confidence, (family, budget, side) => {
-    @tail.threshold + @unit * family.furthest_excess(rarity, budget, side)
+    @level_at(family.furthest_reach(rarity, budget, side), family.ratio)
   })
+}
+
+// The level that a reach stands for, in the family with this ratio.
+fn Fit.level_at(self, reach: F64, ratio: F64) -> F64 {
+  excess = if ratio == 0.0 { reach } else { (ratio * reach).expm1() / ratio }
+  level = @tail.threshold + @unit * excess
+  if level != F64.infinity() { return level }
+
+  // A small unit or a low threshold may bring it back within the floats.
+  half_height = if excess.is_finite() {
+    @unit / 2.0 * excess
+  } else {
+    (ratio * reach + @unit.ln() - (2.0 * ratio).ln()).exp()
+  }
+
+  2.0 * (@tail.threshold / 2.0 + half_height)
 }
 
 table Side | sign: F64 {
@@ -215,9 +231,9 @@ fn Family.furthest_shape(self, budget: F64, side: Side) -> F64 {
 }
 
 // `rarity` is the log of how many episodes the fitted rate expects in the return period. Within a
-// family, the excess rises with scale times rarity, so this finds the best way to split the budget
-// between moving the scale and moving the rate.
-fn Family.furthest_excess(self, rarity: F64, budget: F64, side: Side) -> F64 {
+// family, a level rises with its "reach", which is scale times rarity. So this finds the best way
+// to split the budget between moving the scale and moving the rate.
+fn Family.furthest_reach(self, rarity: F64, budget: F64, side: Side) -> F64 {
   shrinks = @shrinks(budget)
   knots = [shrinks.low, (shrinks.low + shrinks.high) / 2.0, shrinks.high]
   height = search.highest(knots, shrink => {
@@ -225,8 +241,7 @@ fn Family.furthest_excess(self, rarity: F64, budget: F64, side: Side) -> F64 {
   })
 
   // A search that finds nothing rules nothing out.
-  reach = side.sign * (height else F64.infinity())
-  if @ratio == 0.0 { reach } else { (@ratio * reach).expm1() / @ratio }
+  side.sign * (height else F64.infinity())
 }
 
 // How much log-likelihood a shrink costs. The count of episodes is taken to be Poisson, and then a

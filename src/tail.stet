@@ -49,7 +49,8 @@ fn Tail.years_between(self, level: F64) -> F64 {
     ((2.0 * @shape).ln() + (level / 2.0 - @threshold / 2.0).ln() - @scale.ln()) / @shape
   }
 
-  rarity.exp() / @episodes_per_year
+  years = rarity.exp() / @episodes_per_year
+  if years.is_finite() { years } else { (rarity - @episodes_per_year.ln()).exp() }
 }
 
 // Returns the level that's passed once in `years` on average. That's the threshold if episodes are
@@ -65,6 +66,8 @@ pub fn Tail.bare_level(self, years: F64) -> F64 {
   // A capacity that's built to this level is never said to be passed sooner.
   claim if result.is_finite() { @return_period(result) >= years }
 
+  // A return period that's merely too long for a float doesn't mark a ceiling.
+  if years == F64.infinity() and @shape >= 0.0 { return F64.infinity() }
   F64.from_ordered_bits(@bisect(years, @threshold.ordered_bits(), F64.infinity().ordered_bits()))
 }
 
