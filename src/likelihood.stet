@@ -77,7 +77,10 @@ pub fn fit(peaks: [F64], threshold: F64, record_years: F64) -> Fit? {
 // of about 5. When some peaks pass the threshold only by float error, the likeliest tail shrinks
 // its scale to that error, and needs such a shape to reach the others.
 fn has_collapsed(scale: F64, excesses: [F64]) -> Bool {
-  10 * excesses.count(excess => excess > 10_000.0 * scale) > excesses.size
+  far_count = excesses.count(excess => excess > 10_000.0 * scale)
+
+  // Among a few peaks, one or two may lie that far out by chance.
+  far_count > 2 and 10 * far_count > excesses.size
 }
 
 pub fn Fit.shape_interval(self, confidence: F64) -> Interval {

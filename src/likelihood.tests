@@ -42,6 +42,17 @@ test "there's no fit without a spread of peaks that floats can follow" {
   expect fit([1e-300, 2e-300, 1e300], 0.0, 1.0) is none
 }
 
+test "a lone outlier among a few peaks doesn't cost them their fit" {
+  excesses = random_excesses(1.0, 8, 123)
+  scale = fitted(excesses).tail.scale
+  expect excesses.count(excess => excess > 10_000.0 * scale) == 1
+}
+
+test "a scale has collapsed once over a tenth of the excesses, and three, pass 10,000 times it" {
+  (near, far, expected) = each((36, 4, false), (35, 4, true), (1, 2, false), (1, 3, true))
+  expect has_collapsed(1.0, List.filled(near, 10_000.0) + List.filled(far, 10_001.0)) == expected
+}
+
 test "the allowed loss is half of the chi-squared table's" {
   expect allowed_loss(0.95).is_near(3.841458821 / 2.0, 1e-9)
   expect allowed_loss(0.99).is_near(6.634896601 / 2.0, 1e-9)
