@@ -187,3 +187,27 @@ test "a finite level is never its own lower end, at any size of unit, threshold 
     }
   }
 }
+
+// The tests of each end's likelihood use one ordinary sample. With few peaks or a shape near -1,
+// the plausible tails may lie in several hills, and a search could miss one.
+test "no plausible tail on a grid has a shape or a level outside the intervals" {
+  set_time_limit(120s)
+  count = each(3, 8, 30)
+  excesses = random_excesses(each(-1.0, -0.6, 0.0, 1.0), count, u64(each(0..300)))
+  found = fitted(excesses)
+  least = plain_likelihood(excesses, found.tail.scale, found.tail.shape) - 1.92
+  (shapes, levels) = (found.shape_interval(0.95), found.level_interval(50.0, 0.95))
+  var plausible = 0
+  for row in 0..100 {
+    for column in 0..100 {
+      shape = F64(row) / 25.0 - 0.999
+      scale = found.tail.scale * (F64(column - 60) / 25.0).exp()
+      if plain_likelihood(excesses, scale, shape) < least { continue }
+      plausible += 1
+      expect shapes.has(shape)
+      expect levels.has(scale / shape * ((5.0 * F64(count)).pow(shape) - 1.0))
+    }
+  }
+
+  expect plausible > 0
+}
