@@ -53,6 +53,12 @@ test "the caller's thresholds are tried from the lowest up, and just enough epis
   expect analysis.evidence.chosen == 0 and analysis.evidence.trials[1].outcome == :too_few_episodes
 }
 
+test "the proposed thresholds go up until the caller's min_episodes are left" {
+  min_episodes = each(3, 10, 100)
+  trials = analyze(hourly(ideal_excesses(0.0, 1000)), 0s, Options { min_episodes }).evidence.trials
+  expect trials.first()?.episode_count == 500 and trials.last()?.episode_count == min_episodes
+}
+
 test "a trial is the same as when its threshold is tried alone, and has the shape of that tail" {
   readings = storms(random_excesses(0.1, 200, 5))
   trials = analyze(readings, 2h).evidence.trials

@@ -22,4 +22,10 @@ test "the earliest of equal readings is the peak" {
   expect above(hourly([6.0, 7.0, 7.0]), 5.0, 1h)[0].peak.time == hour(1)
 }
 
+test "an episode covers its start and its end, and nothing beyond" {
+  episode = above(hourly([1.0, 6.0, 7.0, 1.0]), 5.0, 1h)[0]
+  expect episode.covers(hour(1)) and episode.covers(hour(2))
+  expect not episode.covers(hour(1) - 1us) and not episode.covers(hour(2) + 1us)
+}
+
 expect above([], 0.0, 1h).is_empty()
