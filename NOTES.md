@@ -30,6 +30,6 @@
 - If nothing can be chosen and any threshold's verdict is that its episodes run together, the refusal gives that reason, whatever the other verdicts are.
 - A threshold has no fit if more than nine in ten of its peaks are equal, as when idle days count as episodes. It's never chosen, and doesn't count against a lower one.
 - Nor has it a fit if over a tenth of its peaks, and at least three, would be more than 10,000 scales above it. That takes a shape of about 5, or readings that pass the threshold only by float error, as 12 × 0.1 passes 1.2.
-- Peaks that differ only by float error count as equal, for proposing thresholds, for having no fit and for `coarse_readings`. That's by at most a millionth both of their size and of the step down to the next value.
+- Peaks that differ only by float error count as equal, for proposing thresholds, for having no fit and for `coarse_readings`. That's by at most a millionth both of their size and of the step to the next value down, or up for the lowest. If there's no other value, their differences are taken as real.
 - For a period near the shortest, an interval may reach below the threshold. That end extends the tail downward, and is rough.
 - A level that's too large for a float is infinite, and so are both ends of an interval that the peaks can't bound, and any end that the search doesn't find. A lower end that's too large for a float is the largest float.

@@ -68,7 +68,8 @@ pub Problem is Shown {
       :no_usable_threshold(trials)
         if trials.any(trial => trial.outcome is :episodes_run_together) =>
           "the episodes run together, filling over half of the record: try a shorter quiet gap"
-      :no_usable_threshold(trials) if trials.any(trial => trial.outcome is :no_fit) => "no tail fits the peaks, which are nearly all equal, too widely spread or too near the threshold"
+      :no_usable_threshold(trials) if trials.any(trial => trial.outcome is :no_fit) =>
+        "no tail fits the peaks: they're nearly all equal, too spread out or too near the threshold"
       :no_usable_threshold(trials) => {
         most = trials.map(trial => trial.episode_count).max() else 0
         "no threshold leaves as many episodes as min_episodes: the most was {most}"
