@@ -361,3 +361,30 @@ test "a caller's threshold that readings pass only by float error is passed over
   expect analysis.evidence.trials.map(trial => trial.outcome == :no_fit)
     == [false, true, false, true]
 }
+
+// A reading every 30 days, which is zero after the first `busy_count`.
+fn idle_record(count: Size, busy_count: Size) -> List<Reading> {
+  List.filled_by(count, at => {
+    value = if at < busy_count { 10.0 * (F64(busy_count) / (F64(at) + 0.5)).ln() } else { 0.0 }
+    Reading { time: hour(720 * at), value }
+  })
+}
+
+test "idle months don't make up the minimum of episodes" {
+  (count, busy_count) = each((120, 25), (30, 26))
+  readings = idle_record(count, busy_count)
+  options = each(Options {}, Options { thresholds: [-1.0] })
+  expect analyze(readings, 72h, options) fails :no_usable_threshold(_)
+  expect trials_of(readings, 72h, options).map(trial => (trial.episode_count, trial.outcome))
+    == [(count, :no_fit)]
+}
+
+test "a record with enough busy months, or just a tenth idle, gets its levels" {
+  analysis = analyze(idle_record(120, 40), 72h)
+  expect analysis.episodes.size == 40
+  expect "{analysis.level(50.0)}".starts_with(
+    "50-year level: 49.384 (95% interval 34.544 to 157.71)"
+  )
+
+  expect analyze(idle_record(30, 27), 72h).level(50.0).value.to_fixed(3) == "69.171"
+}
