@@ -102,6 +102,15 @@ pub fn analyze(readings: [Reading], quiet_gap: Duration, options: Options = Opti
     episodes.are_those_above(result.episodes, readings, result.tail().threshold, quiet_gap)
   }
 
+  // Idle readings never make up much of the chosen threshold's peaks.
+  claim if succeeds {
+    every lowest in readings {
+      if readings.all(other => lowest.value <= other.value) {
+        few_peak_at(result.episodes, lowest.value)
+      }
+    }
+  }
+
   // `record_years` is the record's length, and the episodes fill at most half of that.
   claim if succeeds {
     identical(result.record_years, length.float_seconds() / (365.25 * 24.0 * 3600.0))
@@ -203,6 +212,12 @@ spec fn length_of(readings: [Reading], options: Options) -> Duration {
   earliest = readings.min_by(reading => reading.time) else return 0s
   latest = readings.max_by(reading => reading.time) else return 0s
   latest.time - earliest.time
+}
+
+// At most a tenth of the episodes, or fewer than three, have this value as their peak.
+spec fn few_peak_at(found: [Episode], value: F64) -> Bool {
+  count = found.count(episode => episode.peak.value == value)
+  10 * count <= found.size or count < 3
 }
 
 // The trial describes the episodes that the readings have above its threshold.

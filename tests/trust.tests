@@ -257,3 +257,19 @@ test "a threshold that's a float error under some readings never makes a level a
     expect truth / 2.0 < level.value - base < truth * 10.0
   }
 }
+
+test "a threshold is refused just when over a tenth of its peaks, and at least three, are idle" {
+  (busy_count, idle_count) = (each(8, 26, 27, 36, 200), each(0, 2, 3, 4, 5, 22, 23, 70))
+  idle = each(0.0, 0.3, -40.0, 50_000.0)
+  error = each(0.0, 1e-16, 1e-10)
+  unit = each(1e-100, 1.0, 1e100)
+  busy = random_excesses(each(-0.2, 0.3), busy_count, 1).map(excess => idle + 0.01 + excess)
+  loads = busy + List.filled_by(idle_count, at => idle + error * F64(at % 3 - 1))
+  readings = daily(loads.map(load => load * unit))
+  options = Options { thresholds: [(idle - 0.1) * unit], min_episodes: 3 }
+  if idle_count >= 3 and 10 * idle_count > loads.size {
+    expect analyze(readings, 0s, options) fails :no_usable_threshold(_)
+  } else {
+    expect analyze(readings, 0s, options).episodes.size == loads.size
+  }
+}
