@@ -4,7 +4,6 @@
 - **Rule 8 isn't met on bell-shaped load. Should intervals be widened, or the rule be limited to Pareto tails?** There, a 95% interval holds the true 50-year level 85 times in 100 with a day-to-day correlation of 0.7 and a gap of 3 days, and 72 with independent days and no gap (2,000 records each). About nine misses in ten are too low. Grouping isn't the cause: such a tail only slowly becomes Pareto. Trying only thresholds that leave at most 100 episodes brings those to 91 and 92, and using 99% intervals to 96 and 87 (1,000 records each). Either would change answers that earlier tickets or README.md fixed. So the answers and the rule stand, and README.md warns of it.
 - **Should `bare_level` refuse a period that's shorter than the time between episodes?** It gives the threshold there, though the level for such a period would be lower. It also gives the threshold for a negative period, and infinity for NaN. `level` refuses all three, and refusing here would make callers handle a failure. Nor does `bare_level` carry rule 7's warning.
 - **Should two thresholds that leave equally many episodes be able to agree?** README.md's formula gives them no leeway at all, so the lower is passed over. On seasonal record 11, a shape of -0.469 at 113.20 "differs" from -0.468 at 114.75. A small least leeway would choose a lower threshold there, but an earlier ticket fixed 114.75.
-- **Should a record be refused if equal peaks make up its `min_episodes`?** It is once over nine in ten are equal. Short of that, as with 25 busy days and 75 idle ones at a gap of zero, levels are mostly far too high, and warn of an unconfirmed threshold. A lower limit would also refuse coarsely rounded records.
 - **Should `coarse_readings` allow for a few stray readings?** One peak of 3.1 among thousands of whole numbers silences it, since README.md asks that every step be coarse. It could go by the usual step instead.
 - **Should printed numbers have more than five figures where they're close?** Readings such as 50.0004 print as "50.001 (95% interval 50.001 to 50.001)". The fields hold the full values.
 
@@ -18,6 +17,7 @@
 7. A level far beyond the record's length carries a warning. Far beyond is more than four record lengths.
 8. An interval holds its estimate, and holds the true level about as often as it says. Today the second half is only met where the peaks' tail is Pareto, at about 92 times in 100 for a 95% interval. Elsewhere it misses more, mostly too low: see the first open question.
 9. A higher capacity is never said to be passed more often than a lower one, beyond rounding, and one under the threshold gets no figure.
+10. A threshold is never chosen if over a tenth of its peaks, and at least three, are the record's lowest reading.
 
 ## Other rules
 - A reading that equals the threshold isn't above it.
@@ -31,5 +31,6 @@
 - A threshold has no fit if more than nine in ten of its peaks are equal, as when idle days count as episodes. It's never chosen, and doesn't count against a lower one.
 - Nor has it a fit if over a tenth of its peaks, and at least three, would be more than 10,000 scales above it. That takes a shape of about 5, or readings that pass the threshold only by float error, as 12 × 0.1 passes 1.2.
 - Peaks that differ only by float error count as equal, for proposing thresholds, for having no fit and for `coarse_readings`. That's by at most a millionth both of their size and of the step to the next value down, or up for the lowest. If there's no other value, their differences are taken as real.
+- Zero has no size to judge float error by. So for idle readings, a peak also equals the lowest reading if both are zero but for float error. That's within a millionth of a peak that's at least a million times the size of the next one down. The two highest values of the peaks don't serve for that, since they may be outliers.
 - For a period near the shortest, an interval may reach below the threshold. That end extends the tail downward, and is rough.
 - A level that's too large for a float is infinite, and so are both ends of an interval that the peaks can't bound, and any end that the search doesn't find. A lower end that's too large for a float is the largest float.

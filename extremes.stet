@@ -69,7 +69,8 @@ pub Problem is Shown {
         if trials.any(trial => trial.outcome is :episodes_run_together) =>
           "the episodes run together, filling over half of the record: try a shorter quiet gap"
       :no_usable_threshold(trials) if trials.any(trial => trial.outcome is :no_fit) =>
-        "no tail fits the peaks: they're nearly all equal, too spread out or too near the threshold"
+        "no tail fits the peaks: too many are idle readings, or they're nearly all equal, "
+          + "too spread out or too near the threshold"
       :no_usable_threshold(trials) => {
         most = trials.map(trial => trial.episode_count).max() else 0
         "no threshold leaves as many episodes as min_episodes: the most was {most}"
@@ -96,6 +97,7 @@ pub fn Analysis.tail(self) -> Tail { @fit.tail }
 pub fn analyze(readings: [Reading], quiet_gap: Duration, options: Options = Options {}) -> Analysis
     fails Problem {
   spec length = length_of(readings, options)
+  spec idle = lowest_of(readings)
 
   claim if succeeds { result.episodes.size >= options.min_episodes }
   claim if succeeds {
@@ -104,11 +106,7 @@ pub fn analyze(readings: [Reading], quiet_gap: Duration, options: Options = Opti
 
   // Idle readings never make up much of the chosen threshold's peaks.
   claim if succeeds {
-    every lowest in readings {
-      if readings.all(other => lowest.value <= other.value) {
-        few_peak_at(result.episodes, lowest.value)
-      }
-    }
+    ties.few_are_at(result.episodes.map(episode => episode.peak.value), idle)
   }
 
   // `record_years` is the record's length, and the episodes fill at most half of that.
@@ -143,7 +141,7 @@ pub fn analyze(readings: [Reading], quiet_gap: Duration, options: Options = Opti
   // Each trial's count, verdict and shape are those of the episodes above its threshold.
   claim if succeeds {
     every trial in result.evidence.trials {
-      is_true_of(trial, readings, quiet_gap, length, options.min_episodes)
+      is_true_of(trial, readings, quiet_gap, length, idle, options.min_episodes)
     }
   }
 
@@ -160,7 +158,7 @@ pub fn analyze(readings: [Reading], quiet_gap: Duration, options: Options = Opti
   claim if fails :no_usable_threshold(tried) {
     every trial in tried {
       trial.outcome is not :fitted(_)
-        and is_true_of(trial, readings, quiet_gap, length, options.min_episodes)
+        and is_true_of(trial, readings, quiet_gap, length, idle, options.min_episodes)
     }
   }
 
@@ -176,15 +174,18 @@ pub fn analyze(readings: [Reading], quiet_gap: Duration, options: Options = Opti
   record_length = options.record_length else span
   prove record_length == length by { unfold length_of(readings, options) }
   record_years = in_years(record_length)
+  lowest = readings.min_by(reading => reading.value) else panic("there's a first reading")
 
   trials = thresholds_to_try(in_order, quiet_gap, options).map(threshold => {
-    try_threshold(in_order, threshold, quiet_gap, record_length, options.min_episodes)
+    try_threshold(in_order, threshold, quiet_gap, record_length, lowest.value, options.min_episodes)
   })
 
   prove every trial in trials {
-    is_true_of(trial, readings, quiet_gap, length, options.min_episodes)
+    is_true_of(trial, readings, quiet_gap, length, idle, options.min_episodes)
   } by {
-    order_keeps_a_trial_true(trial, in_order, readings, quiet_gap, length, options.min_episodes)
+    order_keeps_a_trial_true(
+      trial, in_order, readings, quiet_gap, length, idle, options.min_episodes,
+    )
   }
 
   weighed = evidence.weigh(trials) else fail :no_usable_threshold(trials)
@@ -214,10 +215,10 @@ spec fn length_of(readings: [Reading], options: Options) -> Duration {
   latest.time - earliest.time
 }
 
-// At most a tenth of the episodes, or fewer than three, have this value as their peak.
-spec fn few_peak_at(found: [Episode], value: F64) -> Bool {
-  count = found.count(episode => episode.peak.value == value)
-  10 * count <= found.size or count < 3
+// The record's lowest reading, which is taken to be its idle value.
+spec fn lowest_of(readings: [Reading]) -> F64 {
+  lowest = readings.min_by(reading => reading.value) else return 0.0
+  lowest.value
 }
 
 // The trial describes the episodes that the readings have above its threshold.
@@ -226,17 +227,24 @@ spec fn is_true_of(
   readings: [Reading],
   quiet_gap: Duration,
   length: Duration,
+  idle: F64,
   min_episodes: Int,
 ) -> Bool {
   opaque
   any found: List<Episode> {
     episodes.are_those_above(found, readings, trial.threshold, quiet_gap)
-      and describes(trial, found, length, min_episodes)
+      and describes(trial, found, length, idle, min_episodes)
   }
 }
 
 // The trial counts these episodes, and has the first verdict that applies to them.
-spec fn describes(trial: Trial, found: [Episode], length: Duration, min_episodes: Int) -> Bool {
+spec fn describes(
+  trial: Trial,
+  found: [Episode],
+  length: Duration,
+  idle: F64,
+  min_episodes: Int,
+) -> Bool {
   opaque
   if trial.episode_count != found.size { return false }
   if found.size < min_episodes { return trial.outcome is :too_few_episodes }
@@ -245,6 +253,7 @@ spec fn describes(trial: Trial, found: [Episode], length: Duration, min_episodes
   }
 
   peaks = found.map(episode => episode.peak.value)
+  if ties.are_too_often_idle(peaks, idle) { return trial.outcome is :no_fit }
   fit = likelihood.fit(peaks, trial.threshold, in_years(length))
     else return trial.outcome is :no_fit
   trial.outcome is :fitted(shape)
@@ -405,18 +414,27 @@ fn try_threshold(
   threshold: F64,
   quiet_gap: Duration,
   record_length: Duration,
+  idle: F64,
   min_episodes: Int,
 ) -> Trial {
   proved require episodes.is_in_time_order(in_order)
 
   claim identical(result.threshold, threshold)
-  claim is_true_of(result, in_order, quiet_gap, record_length, min_episodes)
+  claim is_true_of(result, in_order, quiet_gap, record_length, idle, min_episodes)
+  claim if result.outcome is :fitted(_) {
+    kept = episodes.above(in_order, threshold, quiet_gap)
+    kept.size >= min_episodes
+      and episodes.fill_at_most_half(kept, record_length)
+      and ties.few_are_at(kept.map(episode => episode.peak.value), idle)
+  }
 
   found = episodes.above(in_order, threshold, quiet_gap)
   outcome: Outcome = if found.size < min_episodes {
     :too_few_episodes
   } else if episodes.run_together(found, record_length) {
     :episodes_run_together
+  } else if ties.are_too_often_idle(found.map(episode => episode.peak.value), idle) {
+    :no_fit
   } else if fit_peaks(found, threshold, in_years(record_length)) is some(fit) {
     :fitted(Shape { value: fit.tail.shape, interval: fit.shape_interval(shape_confidence) })
   } else {
@@ -438,12 +456,13 @@ proof fn order_keeps_a_trial_true(
   readings: [Reading],
   quiet_gap: Duration,
   length: Duration,
+  idle: F64,
   min_episodes: Int,
 ) {
   require is_permutation(in_order, readings)
-  require is_true_of(trial, in_order, quiet_gap, length, min_episodes)
+  require is_true_of(trial, in_order, quiet_gap, length, idle, min_episodes)
 
-  claim is_true_of(trial, readings, quiet_gap, length, min_episodes)
+  claim is_true_of(trial, readings, quiet_gap, length, idle, min_episodes)
 
   prove every found: List<Episode> {
     if episodes.are_those_above(found, in_order, trial.threshold, quiet_gap) {

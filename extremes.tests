@@ -110,7 +110,7 @@ test "a record with nothing to fit is refused, with the reason" {
   expect refusal(hourly(ideal_excesses(0.0, 29)), 0s) == "{too_few} 29"
   expect refusal(hourly(ideal_excesses(0.0, 500)), 1h) == "{too_few} 1"
   expect refusal(hourly(List.filled(50, 7.0)), 0s)
-    == "no tail fits the peaks: they're nearly all equal, too spread out or too near the threshold"
+    == "no tail fits the peaks: too many are idle readings, or they're nearly all equal, too spread out or too near the threshold"
 }
 
 const run_together =

@@ -11,8 +11,8 @@ import ./likelihood { Interval }
 pub data Shape { value: F64, interval: Interval }
 
 // `episodes_run_together` means that there were enough, but they filled more than half of the
-// record. `no_fit` means that the peaks were nearly all equal, or that their excesses were too
-// widely spread, as when some pass the threshold only by float error.
+// record. `no_fit` means that too many peaks were idle readings, that nearly all were equal, or
+// that their excesses were too widely spread, as when some pass the threshold only by float error.
 pub type Outcome = too_few_episodes | episodes_run_together | no_fit | fitted(Shape)
 
 // What came of trying one threshold.

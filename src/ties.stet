@@ -53,3 +53,38 @@ pub fn are_nearly_all_equal(peaks: [F64], threshold: F64) -> Bool {
   median = peaks.sorted()[peaks.size / 2]
   10 * peaks.count(peak => are_equal(median, peak, median - threshold)) > 9 * peaks.size
 }
+
+// Whether over a tenth of the peaks, and at least three, equal `idle`, which is the record's lowest
+// reading. A fit would shrink its scale to suit those, and need a heavy tail to reach the others.
+pub fn are_too_often_idle(peaks: [F64], idle: F64) -> Bool {
+  claim result or few_are_at(peaks, idle)
+
+  above = peaks.filter(peak => not are_equal(idle, peak, F64.infinity())).min() else idle
+  error = error_around_zero(peaks)
+  count = peaks.count(peak => {
+    peak == idle or are_equal(idle, peak, above - idle) or max(idle.abs(), peak.abs()) <= error
+  })
+
+  count >= 3 and 10 * count > peaks.size
+}
+
+// At most a tenth of the peaks, or fewer than three, are exactly this value.
+pub spec fn few_are_at(peaks: [F64], value: F64) -> Bool {
+  opaque
+  count = peaks.count(peak => peak == value)
+  10 * count <= peaks.size or count < 3
+}
+
+// How far from zero a value may be by float error alone, as 0.1 + 0.2 - 0.3 is. Zero has no size to
+// judge that by, so this looks for a peak that's a million times the size of the one below.
+fn error_around_zero(peaks: [F64]) -> F64 {
+  var values = peaks.sorted()
+  values.dedup()
+
+  // The highest two values may be outliers, which don't make all the others zero.
+  for at in reverse 1..values.size - 2 {
+    if values[at - 1].abs() <= float_error * values[at] { return float_error * values[at] }
+  }
+
+  0.0
+}

@@ -249,10 +249,18 @@ test "a threshold that's a float error under some readings never makes a level a
   scale = each(0.1, 0.3, 0.7, 1.5, 5.0)
   hair = each(1e-13, 1e-10, 1e-7)
   base = each(0.0, 100.0)
+  dips: List<F64> = each([], [base - 1.0])
   for seed in 0..5 {
     loads = tenths(scale, 300, u64(seed)).map(load => base + load)
     options = Options { thresholds: [base - 0.05, base + 0.1 - hair], record_length: year * 10 }
-    level = analyze(daily(loads), 0s, options).level(50.0)
+
+    // Without a dip below them, the loads that round to `base` are idle readings.
+    if dips.is_empty() and loads.count(load => load == base) > 30 {
+      expect analyze(daily(loads), 0s, options) fails :no_usable_threshold(_)
+      continue
+    }
+
+    level = analyze(daily(loads + dips), 0s, options).level(50.0)
     truth = scale * pareto_excess(0.0, 1.0 / (30.0 * 50.0))
     expect truth / 2.0 < level.value - base < truth * 10.0
   }
