@@ -388,3 +388,15 @@ test "a record with enough busy months, or just a tenth idle, gets its levels" {
 
   expect analyze(idle_record(30, 27), 72h).level(50.0).value.to_fixed(3) == "69.171"
 }
+
+test "one stray reading doesn't hide the warning of coarse rounding" {
+  (value, expected) = each((3.0, "5.5114"), (3.1, "5.5139"))
+  var readings = List.filled_by(365, at => {
+    Reading { time: hour(240 * at), value: (365.0 / (F64(at) + 0.5)).ln().round() }
+  })
+
+  readings[20].value = value
+  level = analyze(readings, 72h, Options { thresholds: [0.5] }).level(10.0)
+  expect level.value.to_fixed(4) == expected
+  expect level.warnings.has(:coarse_readings)
+}
