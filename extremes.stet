@@ -322,29 +322,41 @@ fn has_coarse_steps(peaks: [F64], scale: F64) -> Bool {
   claim result == are_coarse(peaks, scale)
 
   values = ties.sorted_and_tied(peaks)
-  var has_tie = false
-  for at in 1..values.size {
-    invariant has_tie == any seen in 1..at { values[seen] == values[seen - 1] }
-    invariant every seen in 1..at {
-      values[seen] == values[seen - 1] or values[seen] - values[seen - 1] > scale / 3.0
-    }
+  tied = ties.repeated(values)
+  if tied.is_empty() { return false }
+  if rise_coarsely(values, scale) { return true }
 
-    if values[at] == values[at - 1] {
-      has_tie = true
-    } else if values[at] - values[at - 1] <= scale / 3.0 {
-      return false
-    }
-  }
-
-  has_tie
+  // Stray readings may lie between the meter's steps, so go by the values that most peaks share.
+  2 * tied.size > values.size and tied[0] != tied[tied.size - 1] and rise_coarsely(tied, scale)
 }
 
-// Some peaks tie, and each step up from one peak to the next is over a third of the scale.
+fn rise_coarsely(values: [F64], scale: F64) -> Bool {
+  claim result == steps_are_over(values, scale / 3.0)
+
+  for at in 1..values.size {
+    if values[at] == values[at - 1] { continue }
+    if not (values[at] - values[at - 1] > scale / 3.0) { return false }
+  }
+
+  true
+}
+
+// Some peaks tie, and all the peaks rise in coarse steps. Or else more than half tie, at two or
+// more values, and those values do.
 spec fn are_coarse(peaks: [F64], scale: F64) -> Bool {
   opaque
   rising = ties.sorted_and_tied(peaks)
-  (any at in 1..rising.size { rising[at] == rising[at - 1] }) and every at in 1..rising.size {
-    rising[at] == rising[at - 1] or rising[at] - rising[at - 1] > scale / 3.0
+  tied = ties.those_with_a_tie(rising)
+  (tied.size > 0 and steps_are_over(rising, scale / 3.0))
+    or (2 * tied.size > peaks.size
+      and tied[0] != tied[tied.size - 1]
+      and steps_are_over(tied, scale / 3.0))
+}
+
+spec fn steps_are_over(rising: [F64], limit: F64) -> Bool {
+  opaque
+  every at in 1..rising.size {
+    rising[at] == rising[at - 1] or rising[at] - rising[at - 1] > limit
   }
 }
 

@@ -281,6 +281,13 @@ test "peaks aren't coarse if none tie, or if any step is just a third of the sca
   expect not has_coarse_steps([4.0, 1.0, 3.0, 1.0], 3.0)
 }
 
+test "peaks with strays are coarse if over half tie, at two or more values a coarse step apart" {
+  expect has_coarse_steps([1.0, 1.0, 3.0, 3.0, 0.9, 2.0, 3.1], 3.0)
+  expect not has_coarse_steps([1.0, 1.0, 3.0, 3.0, 0.9, 2.0, 3.1, 9.0], 3.0)
+  expect not has_coarse_steps([1.0, 1.0, 1.0, 1.0, 0.9, 2.0, 3.1], 3.0)
+  expect not has_coarse_steps([1.0, 1.0, 3.0, 3.0, 4.0, 4.0, 3.1], 3.0)
+}
+
 test "a level that can't be given is refused" {
   analysis = ideal_decade(0.0, 40)
   expect analysis.level(0.25).value == analysis.tail().threshold

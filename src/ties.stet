@@ -18,7 +18,7 @@ fn are_equal(peak: F64, other: F64, step: F64) -> Bool {
 pub fn sorted_and_tied(peaks: [F64]) -> List<F64> {
   proved require every peak in peaks { peak.is_finite() }
 
-  claim result.size == peaks.size
+  claim result.size == peaks.size and result.is_sorted()
   claim every peak in result { peak.is_finite() }
 
   // No peak moves by more than a millionth.
@@ -43,6 +43,28 @@ pub fn sorted_and_tied(peaks: [F64]) -> List<F64> {
 
 spec fn is_within_a_millionth(tied: F64, peak: F64) -> Bool {
   tied == peak or (peak - tied).abs() <= 1e-6 * tied.abs()
+}
+
+// Returns each peak that exactly equals another.
+pub fn repeated(rising: [F64]) -> List<F64> {
+  proved require rising.is_sorted() and every peak in rising { peak.is_finite() }
+
+  claim identical(result, those_with_a_tie(rising))
+
+  rising.filter(peak => is_repeated(peak, rising))
+}
+
+pub spec fn those_with_a_tie(peaks: [F64]) -> [F64] {
+  opaque
+  peaks.filter(peak => peaks.count(other => other == peak) >= 2)
+}
+
+fn is_repeated(value: F64, rising: [F64]) -> Bool {
+  proved require rising.is_sorted() and every peak in rising { peak.is_finite() }
+
+  claim result == (rising.count(peak => peak == value) >= 2)
+
+  rising.get(rising.partition_point(peak => peak < value) + 1) == value
 }
 
 // Whether more than nine in ten of the peaks above a threshold are equal. A fit would take its
