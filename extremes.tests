@@ -123,9 +123,13 @@ test "a seasonal load whose episodes run together is refused" {
 
 test "a seasonal load with a short enough gap gets a level near its highest readings" {
   analysis = analyze(seasonal(11, 3653), 72h)
-  expect analysis.tail().threshold.to_fixed(2) == "114.75" and analysis.episodes.size == 80
+  expect analysis.tail().threshold.to_fixed(2) == "113.20" and analysis.episodes.size == 80
+  expect "{analysis.evidence}".lines().any(line => {
+    line.starts_with("      114.75        80") and line.ends_with("  steady")
+  })
+
   expect "{analysis.level(50.0)}"
-    == "50-year level: 132.76 (95% interval 131.39 to 139.08); warning: far beyond the record's length"
+    == "50-year level: 132.88 (95% interval 131.36 to 139.86); warning: far beyond the record's length"
 }
 
 fn trials_of(readings: [Reading], quiet_gap: Duration, options: Options) -> List<Trial> {
