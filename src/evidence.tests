@@ -48,6 +48,21 @@ test "each side of an interval is narrowed by the root of the share of episodes 
   expect shape.leeway(100, 100) == Interval { low: 1.0, high: 1.0 }
 }
 
+type Count = Int where 3 <= it <= 10_000_000
+
+test "whatever their counts, two shapes may differ by as much as one episode would explain" (
+  count: Count,
+  drawn: Count,
+) {
+  other_count = each(count - 1, count, count + 1, drawn)
+  allowed = each(-0.2, 0.2) / F64(max(count, other_count)).sqrt()
+  higher = trial(20.0, other_count, 0.0, 0.2)
+  expect weighed([trial(10.0, count, 0.999 * allowed, 0.2), higher]).chosen == 0
+  if (count - other_count).abs() <= 1 {
+    expect weighed([trial(10.0, count, 1.001 * allowed, 0.2), higher]).chosen == 1
+  }
+}
+
 test "agreement between thresholds that share most of their episodes confirms nothing" {
   evidence = weighed([trial(10.0, 61, 0.0, 0.3), trial(20.0, 31, 0.0, 0.4)])
   expect evidence.chosen == 0 and not evidence.is_confirmed()
