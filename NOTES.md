@@ -3,7 +3,6 @@
 ## Open questions
 - **Rule 8 isn't met on bell-shaped load. Should intervals be widened, or the rule be limited to Pareto tails?** There, a 95% interval holds the true 50-year level 85 times in 100 with a day-to-day correlation of 0.7 and a gap of 3 days, and 72 with independent days and no gap (2,000 records each). About nine misses in ten are too low. Grouping isn't the cause: such a tail only slowly becomes Pareto. Trying only thresholds that leave at most 100 episodes brings those to 91 and 92, and using 99% intervals to 96 and 87 (1,000 records each). Either would change answers that earlier tickets or README.md fixed. So the answers and the rule stand, and README.md warns of it.
 - **Should `bare_level` refuse a period that's shorter than the time between episodes?** It gives the threshold there, though the level for such a period would be lower. It also gives the threshold for a negative period, and infinity for NaN. `level` refuses all three, and refusing here would make callers handle a failure. Nor does `bare_level` carry rule 7's warning.
-- **Should two thresholds that leave equally many episodes be able to agree?** README.md's formula gives them no leeway at all, so the lower is passed over. On seasonal record 11, a shape of -0.469 at 113.20 "differs" from -0.468 at 114.75. A small least leeway would choose a lower threshold there, but an earlier ticket fixed 114.75.
 - **Should printed numbers have more than five figures where they're close?** Readings such as 50.0004 print as "50.001 (95% interval 50.001 to 50.001)". The fields hold the full values.
 
 ## Rules that must always hold

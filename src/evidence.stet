@@ -88,7 +88,10 @@ fn Trial.contradicts(self, lower: Trial) -> Bool {
 // the variance of their difference is only that of the smaller fit times the share of episodes that
 // it lacks. The whole interval would let a shape that's still drifting pass for steady.
 fn Shape.leeway(self, own_count: Size, other_count: Size) -> Interval {
-  overlap = F64(min(own_count, other_count)) / F64(max(own_count, other_count))
+  // Equal counts are taken to be one apart, or the least change of shape would be a difference.
+  more = max(own_count, other_count)
+  fewer = if own_count == other_count { more - 1 } else { min(own_count, other_count) }
+  overlap = F64(fewer) / F64(more)
   narrowing = (1.0 - overlap).sqrt()
   Interval {
     low: @value - narrowing * (@value - @interval.low),

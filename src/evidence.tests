@@ -45,7 +45,10 @@ test "each side of an interval is narrowed by the root of the share of episodes 
 
   // A higher threshold may split episodes, and so leave more of them.
   expect shape.leeway(100, 75) == Interval { low: 0.5, high: 3.0 }
-  expect shape.leeway(100, 100) == Interval { low: 1.0, high: 1.0 }
+
+  // Equal counts are taken to be one apart.
+  expect shape.leeway(100, 100) == shape.leeway(99, 100)
+  expect shape.leeway(4, 4) == Interval { low: 0.5, high: 3.0 }
 }
 
 type Count = Int where 3 <= it <= 10_000_000
