@@ -411,3 +411,20 @@ test "one stray reading doesn't hide the warning of coarse rounding" {
   expect level.value.to_fixed(4) == expected
   expect level.warnings.has(:coarse_readings)
 }
+
+test "readings near 50000 get enough figures to tell levels and thresholds apart" {
+  readings = seasonal(11, 3653).map(reading => {
+    Reading { ..reading, value: 50000.0 + (reading.value - 100.0) / 50.0 }
+  })
+
+  analysis = analyze(readings, 72h)
+  expect "{analysis.level(10.0)}" == "10-year level: 50000.63 (95% interval 50000.60 to 50000.72)"
+  expect "{analysis.level(50.0)}".starts_with(
+    "50-year level: 50000.7 (95% interval 50000.6 to 50000.8)"
+  )
+
+  rows = "{analysis.evidence}"
+  expect rows.lines()[1].starts_with("   50000.066 ")
+  expect rows.lines()[1].ends_with("  shape differs at 50000.123")
+  expect rows.lines().last_items(2).map(row => row[..13]) == ["   50000.499 ", "   50000.504 "]
+}
