@@ -1,3 +1,5 @@
+import ./samples { close_numbers }
+
 fn trial(threshold: F64, episode_count: Size, shape: F64, margin: F64) -> Trial {
   interval = Interval { low: shape - margin, high: shape + margin }
   Trial { threshold, episode_count, outcome: :fitted(Shape { value: shape, interval }) }
@@ -72,3 +74,22 @@ test "agreement between thresholds that share most of their episodes confirms no
 }
 
 expect weigh([]) is none and weigh([sparse]) is none
+
+test "close thresholds read in order, alike in rows and verdicts, and in columns that line up" {
+  [low, middle, high] = close_numbers()
+  evidence = weighed([
+    trial(low, 400, -0.9, 0.1),
+    trial(middle, 200, 0.0, 0.1),
+    Trial { ..sparse, threshold: high },
+  ])
+
+  text = "{evidence}"
+  lines = text.lines()
+  cells = lines[1..].map(line => line.trim().cut(' ').0)
+  printed = cells.filter_map(number => number.to_float())
+  expect printed[0] < printed[1] < printed[2]
+
+  verdicts_at = lines[0].size - "verdict".size
+  expect lines.map(line => line[verdicts_at..])
+    == ["verdict", "shape differs at {cells[1]}", "chosen", "too few episodes"]
+}

@@ -1,3 +1,5 @@
+import ./samples { close_numbers }
+
 test "a level's text gives its own confidence, and every one of its warnings" {
   level = Level {
     years: 50.0,
@@ -14,4 +16,13 @@ test "a level's text gives its own confidence, and every one of its warnings" {
     "warning: the peaks stop abruptly, as if capped, so the interval is unreliable",
     "warning: the readings are coarsely rounded, so the level may be too low",
   ]
+}
+
+test "a level and its ends read in order, however close they are up to ten figures" {
+  [low, value, high] = close_numbers()
+  interval = Interval { low, high }
+  level = Level { years: 50.0, value, confidence: 0.95, interval, warnings: [] }
+  printed = "{level}".trim_suffix(")").words().filter_map(word => word.to_float())
+  expect printed.size == 3 and printed[1] < printed[0] < printed[2]
+  expect printed[0].is_near(value, value.abs() * 1e-4)
 }

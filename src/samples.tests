@@ -62,3 +62,12 @@ pub fn metered(loads: [F64], start: F64) -> List<F64> {
 pub fn tenths(scale: F64, count: Size, seed: u64) -> List<F64> {
   random_excesses(0.0, count, seed).map(excess => (scale * excess).round_to(1))
 }
+
+// Three rising numbers that first differ somewhere from their second figure to their tenth. A test
+// that calls this runs once for each choice.
+pub fn close_numbers() -> [F64; 3] {
+  middle = each(-1.0, 1.0) * each(1e-20, 3e-12, 0.001, 1.0, 50.0004, 100.0, 50_000.0, 7e12, 1e20)
+  below = middle.abs() * 4.0 * 0.1.powi(each(2..=9))
+  above = middle.abs() * 2.0 * 0.1.powi(each(2..=9))
+  [middle - below, middle, middle + above]
+}
