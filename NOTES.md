@@ -3,7 +3,6 @@
 ## Open questions
 - **Rule 8 isn't met on bell-shaped load. Should intervals be widened, or the rule be limited to Pareto tails?** There, a 95% interval holds the true 50-year level 85 times in 100 with a day-to-day correlation of 0.7 and a gap of 3 days, and 72 with independent days and no gap (2,000 records each). About nine misses in ten are too low. Grouping isn't the cause: such a tail only slowly becomes Pareto. Trying only thresholds that leave at most 100 episodes brings those to 91 and 92, and using 99% intervals to 96 and 87 (1,000 records each). Either would change answers that earlier tickets or README.md fixed. So the answers and the rule stand, and README.md warns of it.
 - **Should `bare_level` refuse a period that's shorter than the time between episodes?** It gives the threshold there, though the level for such a period would be lower. It also gives the threshold for a negative period, and infinity for NaN. `level` refuses all three, and refusing here would make callers handle a failure. Nor does `bare_level` carry rule 7's warning.
-- **Should printed numbers have more than five figures where they're close?** Readings such as 50.0004 print as "50.001 (95% interval 50.001 to 50.001)". The fields hold the full values.
 
 ## Rules that must always hold
 1. Each reading above the threshold belongs to exactly one episode, and only a quiet gap separates two episodes. High readings that are exactly one gap apart share an episode.
@@ -32,3 +31,5 @@
 - Zero has no size to judge float error by. So for idle readings, a peak also equals the lowest reading if both are zero but for float error. That's within a millionth of a peak that's at least a million times the size of the next one down. The two highest values of the peaks don't serve for that, since they may be outliers.
 - For a period near the shortest, an interval may reach below the threshold. That end extends the tail downward, and is rough.
 - A level that's too large for a float is infinite, and so are both ends of an interval that the peaks can't bound, and any end that the search doesn't find. A lower end that's too large for a float is the largest float.
+- A number whose size is under 1e-15, or 1e16 or more, is printed in full. Any other in a refusal has five significant figures.
+- Two printed numbers that differ only in trailing zeros, as 100.000 and 100.00 do, don't count as reading differently.

@@ -4,7 +4,7 @@
 // above every higher threshold. The lowest such threshold is best, since it leaves the most
 // episodes.
 
-import ./figures { number_text }
+import ./figures { Figures, figures_to_tell_apart, number_text }
 import ./likelihood { Interval }
 
 // A fitted shape, and its 95% interval.
@@ -111,7 +111,12 @@ pub fn Evidence.is_confirmed(self) -> Bool {
 // A table with a line for each trial.
 pub Evidence is Shown {
   fn text(self) -> Text {
-    var lines = "   threshold  episodes   shape    95% interval  verdict"
+    figures = figures_to_tell_apart(@trials.map(trial => trial.threshold))
+    thresholds = @trials.map(trial => number_text(trial.threshold, figures))
+    var width = 12
+    for threshold in thresholds { width = max(width, threshold.size) }
+
+    var lines = "{"threshold".pad_start(width)}  episodes   shape    95% interval  verdict"
     for at, trial in @trials {
       shape = if trial.outcome is :fitted(found) {
         "{cell(found.value)}{cell(found.interval.low)}{cell(found.interval.high)}"
@@ -120,7 +125,7 @@ pub Evidence is Shown {
       }
 
       count = "{trial.episode_count}".pad_start(10)
-      lines.add("\n{number_text(trial.threshold).pad_start(12)}{count}{shape}  {@verdict(at)}")
+      lines.add("\n{thresholds[at].pad_start(width)}{count}{shape}  {@verdict(at, figures)}")
     }
 
     lines
@@ -129,12 +134,12 @@ pub Evidence is Shown {
 
 fn cell(number: F64) -> Text { number.to_fixed(3).pad_start(8) }
 
-fn Evidence.verdict(self, at: Size) -> Text {
+fn Evidence.verdict(self, at: Size, figures: Figures) -> Text {
   require at < @trials.size
 
   trial = @trials[at]
   if @trials[at + 1..].first_where(higher => higher.contradicts(trial)) is some(higher) {
-    return "shape differs at {number_text(higher.threshold)}"
+    return "shape differs at {number_text(higher.threshold, figures)}"
   }
 
   match trial.outcome {

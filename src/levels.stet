@@ -1,6 +1,6 @@
 // What a caller gets when it asks for a level, and how that reads.
 
-import ./figures { number_text }
+import ./figures { figures_to_tell_apart, number_text }
 import ./likelihood { Interval }
 
 // `value` is passed by one episode in `years`, on average. Its text includes its warnings.
@@ -28,8 +28,9 @@ pub Warning is Shown {
 pub Level is Shown {
   fn text(self) -> Text {
     percent = (@confidence * 100.0).round_to(10)
-    range = "{number_text(@interval.low)} to {number_text(@interval.high)}"
-    var line = "{@years}-year level: {number_text(@value)} ({percent}% interval {range})"
+    figures = figures_to_tell_apart([@interval.low, @value, @interval.high])
+    range = "{number_text(@interval.low, figures)} to {number_text(@interval.high, figures)}"
+    var line = "{@years}-year level: {number_text(@value, figures)} ({percent}% interval {range})"
     for warning in @warnings { line.add("; warning: {warning}") }
     line
   }
