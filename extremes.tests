@@ -428,3 +428,19 @@ test "readings near 50000 get enough figures to tell levels and thresholds apart
   expect rows.lines()[1].ends_with("  shape differs at 50000.123")
   expect rows.lines().last_items(2).map(row => row[..13]) == ["   50000.499 ", "   50000.504 "]
 }
+
+test "a bare level is refused for too short a period, or an invalid one" {
+  tail = analyze(heavy_record(), 72h, Options { thresholds: [110.0] }).tail()
+  expect tail.bare_level(1.0).to_fixed(2) == "200.12"
+  expect tail.bare_level(0.062).to_fixed(2) == "110.12"
+  expect problem_of(() => tail.bare_level(0.06)) is some(:too_common(shortest))
+    and shortest.to_fixed(6) == "0.061517"
+
+  invalid = each(0.0, -1.0, F64.nan(), F64.infinity())
+  expect problem_of(() => tail.bare_level(invalid)) == :invalid_years
+}
+
+fn problem_of(ask: fn() -> F64 fails LevelProblem) -> LevelProblem? {
+  _ = ask() catch problem { return problem }
+  none
+}
