@@ -61,6 +61,7 @@ fn Tail.years_between(self, level: F64) -> F64 {
 pub fn Tail.bare_level(self, years: F64) -> F64 {
   require @threshold.is_finite()
 
+  claim succeeds == (years.is_finite() and years > 0.0 and not (years < 1.0 / @episodes_per_year))
   claim result >= @threshold
 
   // A capacity that's built to this level is never said to be passed sooner.
