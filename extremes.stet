@@ -21,7 +21,7 @@ pub type Outcome = evidence.Outcome
 pub type Shape = evidence.Shape
 pub type Level = levels.Level
 pub type Warning = levels.Warning
-pub type LevelProblem = levels.LevelProblem
+pub type LevelProblem = tail.LevelProblem
 pub type CapacityProblem = tail.CapacityProblem
 
 // 365.25 days.
@@ -293,9 +293,9 @@ pub fn Analysis.level(self, years: F64, confidence: F64 = 0.95) -> Level fails L
       == are_coarse(@episodes.map(episode => episode.peak.value), @tail().scale)
   }
 
-  if not years.is_finite() or years <= 0.0 { fail :invalid_years }
+  tail.check_years(years)
   if not (0.0 < confidence < 1.0) { fail :invalid_confidence }
-  if years < @shortest_period() { fail :too_common(@shortest_period()) }
+  value = @fit.tail.bare_level(years)
 
   var warnings = List<Warning>()
   if years > far_beyond * @record_years { warnings.push(:far_beyond_record) }
@@ -304,13 +304,7 @@ pub fn Analysis.level(self, years: F64, confidence: F64 = 0.95) -> Level fails L
   peaks = @episodes.map(episode => episode.peak.value)
   if has_coarse_steps(peaks, @fit.tail.scale) { warnings.push(:coarse_readings) }
 
-  Level {
-    years,
-    value: @fit.tail.bare_level(years),
-    confidence,
-    interval: @fit.level_interval(years, confidence),
-    warnings,
-  }
+  Level { years, value, confidence, interval: @fit.level_interval(years, confidence), warnings }
 }
 
 // Whether the peaks tie, in steps of more than a third of the tail's scale. Rounding that coarse
@@ -382,6 +376,19 @@ pub proof fn rarer_is_never_lower(
   }
 
   tail.rarer_is_never_lower(analysis.fit.tail, commoner, rarer)
+}
+
+pub proof fn periods_are_refused_alike(analysis: Analysis, years: F64, confidence: F64) {
+  require 0.0 < confidence < 1.0
+
+  claim (analysis.level(years, confidence) succeeds) == (analysis.tail().bare_level(years) succeeds)
+  claim if analysis.level(years, confidence) fails :invalid_years {
+    analysis.tail().bare_level(years) fails :invalid_years
+  }
+
+  claim if analysis.level(years, confidence) fails :too_common(shortest) {
+    analysis.tail().bare_level(years) fails :too_common(same) and same == shortest
+  }
 }
 
 fn check_input(readings: [Reading], quiet_gap: Duration, options: Options) fails Problem {

@@ -299,6 +299,8 @@ test "a level that can't be given is refused" {
   expect analysis.shortest_period() == 0.25
   expect analysis.level(each(0.0, -1.0, F64.nan(), F64.infinity())) fails :invalid_years
   expect analysis.level(10.0, each(0.0, 1.0, 95.0, F64.nan())) fails :invalid_confidence
+  expect analysis.level(-1.0, 95.0) fails :invalid_years
+  expect analysis.level(0.24, 95.0) fails :invalid_confidence
 }
 
 // Ten years of readings that are all above 100, ten days apart.
@@ -433,14 +435,6 @@ test "a bare level is refused for too short a period, or an invalid one" {
   tail = analyze(heavy_record(), 72h, Options { thresholds: [110.0] }).tail()
   expect tail.bare_level(1.0).to_fixed(2) == "200.12"
   expect tail.bare_level(0.062).to_fixed(2) == "110.12"
-  expect problem_of(() => tail.bare_level(0.06)) is some(:too_common(shortest))
-    and shortest.to_fixed(6) == "0.061517"
-
-  invalid = each(0.0, -1.0, F64.nan(), F64.infinity())
-  expect problem_of(() => tail.bare_level(invalid)) == :invalid_years
-}
-
-fn problem_of(ask: fn() -> F64 fails LevelProblem) -> LevelProblem? {
-  _ = ask() catch problem { return problem }
-  none
+  expect tail.bare_level(0.06) fails :too_common(shortest) and shortest.to_fixed(6) == "0.061517"
+  expect tail.bare_level(each(0.0, -1.0, F64.nan(), F64.infinity())) fails :invalid_years
 }

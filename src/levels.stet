@@ -35,17 +35,3 @@ pub Level is Shown {
     line
   }
 }
-
-// `too_common` holds the fewest years that may be asked for.
-pub type LevelProblem = invalid_years | invalid_confidence | too_common(F64)
-
-pub LevelProblem is Shown {
-  fn text(self) -> Text {
-    match self {
-      :invalid_years => "years has to be positive and finite"
-      :invalid_confidence => "confidence has to be above 0 and below 1"
-      :too_common(shortest) =>
-        "that level is under the threshold, which is passed once in {number_text(shortest)} years"
-    }
-  }
-}

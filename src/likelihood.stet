@@ -5,7 +5,7 @@
 // the peaks gives the likelihood of them all, so only that ratio has to be searched.
 
 import ./search
-import ./tail { Tail }
+import ./tail { LevelProblem, Tail }
 import ./ties
 
 // The search runs over a tail's "bend", which is ln(1 + shape / scale) when the largest excess is
@@ -88,8 +88,8 @@ pub fn Fit.shape_interval(self, confidence: F64) -> Interval {
 }
 
 // This allows for doubt about the rate of episodes, as well as about the scale and the shape.
-pub fn Fit.level_interval(self, years: F64, confidence: F64) -> Interval {
-  claim result.low <= @tail.bare_level(years) <= result.high
+pub fn Fit.level_interval(self, years: F64, confidence: F64) -> Interval fails LevelProblem {
+  claim if succeeds { result.low <= @tail.bare_level(years) <= result.high }
 
   rarity = @tail.episodes_per_year.ln() + years.ln()
   @interval(@tail.bare_level(years), confidence, (family, budget, side) => {

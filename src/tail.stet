@@ -19,6 +19,20 @@ pub CapacityProblem is Shown {
   }
 }
 
+// `too_common` holds the fewest years that may be asked for.
+pub type LevelProblem = invalid_years | invalid_confidence | too_common(F64)
+
+pub LevelProblem is Shown {
+  fn text(self) -> Text {
+    match self {
+      :invalid_years => "years has to be positive and finite"
+      :invalid_confidence => "confidence has to be above 0 and below 1"
+      :too_common(shortest) =>
+        "that level is under the threshold, which is passed once in {number_text(shortest)} years"
+    }
+  }
+}
+
 // Returns the mean number of years between episodes that pass a capacity of `level`, which is
 // infinite from the tail's ceiling up. The tail only describes levels at or above its threshold.
 pub fn Tail.return_period(self, level: F64) -> F64 fails CapacityProblem {
@@ -53,23 +67,28 @@ fn Tail.years_between(self, level: F64) -> F64 {
   if years.is_finite() { years } else { (rarity - @episodes_per_year.ln()).exp() }
 }
 
-// Returns the level that's passed once in `years` on average. That's the threshold if episodes are
-// rarer than that, and infinity if it's too large for a float.
+// Returns the level that's passed once in `years` on average, or infinity if it's too large for a
+// float. It fails if episodes are rarer than that, since the level would be under the threshold.
 //
 // There's a formula for it, but nothing promises that its rounding keeps levels in order. Bisection
 // does: two searches take the same steps until they part, and then the rarer one goes up.
-pub fn Tail.bare_level(self, years: F64) -> F64 {
+pub fn Tail.bare_level(self, years: F64) -> F64 fails LevelProblem {
   require @threshold.is_finite()
 
   claim succeeds == (years.is_finite() and years > 0.0 and not (years < 1.0 / @episodes_per_year))
-  claim result >= @threshold
+  claim if succeeds { result >= @threshold }
 
   // A capacity that's built to this level is never said to be passed sooner.
-  claim if result.is_finite() { @return_period(result) >= years }
+  claim if succeeds and result.is_finite() { @return_period(result) >= years }
 
-  // A return period that's merely too long for a float doesn't mark a ceiling.
-  if years == F64.infinity() and @shape >= 0.0 { return F64.infinity() }
+  check_years(years)
+  shortest = 1.0 / @episodes_per_year
+  if years < shortest { fail :too_common(shortest) }
   F64.from_ordered_bits(@bisect(years, @threshold.ordered_bits(), F64.infinity().ordered_bits()))
+}
+
+pub fn check_years(years: F64) fails LevelProblem {
+  if not years.is_finite() or years <= 0.0 { fail :invalid_years }
 }
 
 // Searches the floats from `low` to `high`, each of which is given by its `ordered_bits`.
@@ -93,7 +112,9 @@ fn Tail.bisect(self, years: F64, low: u64, high: u64) -> u64 {
 pub proof fn rarer_is_never_lower(tail: Tail, commoner: F64, rarer: F64) {
   require tail.threshold.is_finite() and commoner <= rarer
 
-  claim tail.bare_level(commoner) <= tail.bare_level(rarer)
+  claim if tail.bare_level(commoner) succeeds and tail.bare_level(rarer) succeeds {
+    tail.bare_level(commoner) <= tail.bare_level(rarer)
+  }
 
   bisection_keeps_order(
     tail,

@@ -62,13 +62,15 @@ test "a higher capacity is never passed more often than a lower one" (
 test "levels keep rising when the count of episodes in the period overflows" {
   tail = Tail { threshold: 0.0, scale: 1.0, shape: 0.0, episodes_per_year: 1e4 }
   expect tail.bare_level(1e308).is_near(312.0 * 10.0.ln(), 1e-9)
-  expect tail.bare_level(F64.infinity()) == F64.infinity()
+  expect tail.bare_level(F64.infinity()) fails :invalid_years
 }
 
 test "a level matches the formula in logarithms, at any size of scale, rate and period" {
   (shape, scale, rate) = (each(0.5, 1.0, 2.0), each(1e-300, 1.0, 1e200), each(1e-4, 1.0, 1e13))
-  years = each(1e40, 1e150, 1e290, 1e300, F64.max_value() / 4.0, F64.infinity())
+  years = each(1e40, 1e150, 1e290, 1e300, F64.max_value() / 4.0)
   expected = (scale.ln() - shape.ln() + shape * (rate.ln() + years.ln())).exp()
-  level = Tail { threshold: 0.0, scale, shape, episodes_per_year: rate }.bare_level(years)
+  tail = Tail { threshold: 0.0, scale, shape, episodes_per_year: rate }
+  level = tail.bare_level(years)
   expect level == expected or (level / expected).is_near(1.0, 1e-9)
+  expect tail.bare_level(F64.infinity()) fails :invalid_years
 }
