@@ -282,11 +282,17 @@ test "a threshold is refused just when over a tenth of its peaks, and at least t
   }
 }
 
-test "stray readings neither hide coarse rounding nor make fine rounding coarse" (seed: u64) {
+type StrayCount = Int where 1 <= it <= 150
+
+test "stray readings neither hide coarse rounding nor make fine rounding coarse" (
+  seed: u64,
+  stray_count: StrayCount,
+  is_metered: Bool,
+) {
   (step, is_coarse) = each((1.0, true), (0.6, true), (0.1, false))
-  stray_count = each(1, 2, 20, 150)
   rounded = random_excesses(0.0, 1000, seed).map(load => (load / step).round() * step)
-  loads = each(rounded, metered(rounded, 1e4)) + random_excesses(0.0, stray_count, seed)
+  usual = if is_metered { metered(rounded, 1e4) } else { rounded }
+  loads = usual + random_excesses(0.0, stray_count, seed)
   level = analyze(daily(loads), 0s, Options { thresholds: [step / 2.0] }).level(10.0)
   expect level.warnings.has(:coarse_readings) == is_coarse
 }
