@@ -1,6 +1,7 @@
 # Notes
 
 ## Open questions
+- **Should the search for an interval's ends take finer steps?** It can miss a very shallow summit of the likelihood, at a confidence that only just makes it plausible. Take peaks of 0.05479382575562522, 0.6824339809628498, 1.20143005500158, 2.5070559319000427 and 4.626361512777103, above a threshold of 0 in ten years. At a confidence of 0.46731, the 50-year interval ends at 4.6214, though a plausible tail gives 4.6290. At 0.46931 it ends at 4.7330. That was the only one in 8,000 samples of 4 to 30 peaks, with confidences picked to show it. Finer steps would be slower, and would make it rarer without ruling it out. The intervals stand, as the last ticket asked.
 - **Rule 8 isn't met on bell-shaped load. Should intervals be widened, or the rule be limited to Pareto tails?** There, a 95% interval holds the true 50-year level 85 times in 100 with a day-to-day correlation of 0.7 and a gap of 3 days, and 72 with independent days and no gap (2,000 records each). About nine misses in ten are too low. Grouping isn't the cause: such a tail only slowly becomes Pareto. Trying only thresholds that leave at most 100 episodes brings those to 91 and 92, and using 99% intervals to 96 and 87 (1,000 records each). Either would change answers that earlier tickets or README.md fixed. So the answers and the rule stand, and README.md warns of it.
 
 ## Rules that must always hold

@@ -438,3 +438,12 @@ test "a bare level is refused for too short a period, or an invalid one" {
   expect tail.bare_level(0.06) fails :too_common(shortest) and shortest.to_fixed(6) == "0.061517"
   expect tail.bare_level(each(0.0, -1.0, F64.nan(), F64.infinity())) fails :invalid_years
 }
+
+test "an interval takes in the plausible tails around a lesser summit of the likelihood" {
+  values = [1.0, 2.0, 4.0, 6.0, 15.0]
+  readings = List.filled_by(5, at => Reading { time: hour(2400 * at), value: values[at] })
+  analysis = analyze(readings, 72h, Options { ..ten_years, thresholds: [0.0], min_episodes: 3 })
+  expect "{analysis.level(50.0, confidence: 0.1)}".starts_with(
+    "50-year level: 14.400 (10% interval 14.365 to 15.809)"
+  )
+}

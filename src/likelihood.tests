@@ -211,3 +211,37 @@ test "no plausible tail on a grid has a shape or a level outside the intervals" 
 
   expect plausible > 0
 }
+
+// A hill that's only just plausible is too narrow to show at the search's usual steps.
+test "an interval takes in the level of a hilltop on a grid as soon as that is plausible" {
+  set_time_limit(120s)
+  count = each(4, 5, 8)
+  var lesser_hills = 0
+  for seed in 0..60 {
+    excesses = random_excesses(0.0, count, u64(seed))
+    found = fitted(excesses)
+    best = plain_likelihood(excesses, found.tail.scale, found.tail.shape)
+    ridge = List.filled_by(60, row => likeliest_with_shape(excesses, F64(row) / 20.0 - 0.999))
+    for at in 1..ridge.size - 1 {
+      top = ridge[at]
+      if top.likelihood < max(ridge[at - 1].likelihood, ridge[at + 1].likelihood) { continue }
+      if not top.shape.is_near(found.tail.shape, 0.2) { lesser_hills += 1 }
+      confidence = (best - top.likelihood + 1e-6).sqrt().erf()
+      level = top.scale / top.shape * ((5.0 * F64(count)).pow(top.shape) - 1.0)
+      expect found.level_interval(50.0, confidence).has(level)
+    }
+  }
+
+  expect lesser_hills > 0
+}
+
+data GridTail { shape: F64, scale: F64, likelihood: F64 }
+
+fn likeliest_with_shape(excesses: [F64], shape: F64) -> GridTail {
+  tails = List.filled_by(1000, column => {
+    scale = (F64(column - 700) / 100.0).exp()
+    GridTail { shape, scale, likelihood: plain_likelihood(excesses, scale, shape) }
+  })
+
+  tails.max_by(tail => tail.likelihood) else panic("the grid isn't empty")
+}
