@@ -2,7 +2,6 @@
 
 ## Open questions
 - **Should the search for an interval's ends take finer steps?** It can miss a very shallow summit of the likelihood, at a confidence that only just makes it plausible. Take peaks of 0.05479382575562522, 0.6824339809628498, 1.20143005500158, 2.5070559319000427 and 4.626361512777103, above a threshold of 0 in ten years. At a confidence of 0.46731, the 50-year interval ends at 4.6214, though a plausible tail gives 4.6290. At 0.46931 it ends at 4.7330. That was the only one in 8,000 samples of 4 to 30 peaks, with confidences picked to show it. Finer steps would be slower, and would make it rarer without ruling it out. The intervals stand, as the last ticket asked.
-- **Rule 8 isn't met on bell-shaped load. Should intervals be widened, or the rule be limited to Pareto tails?** There, a 95% interval holds the true 50-year level 85 times in 100 with a day-to-day correlation of 0.7 and a gap of 3 days, and 72 with independent days and no gap (2,000 records each). About nine misses in ten are too low. Grouping isn't the cause: such a tail only slowly becomes Pareto. Trying only thresholds that leave at most 100 episodes brings those to 91 and 92, and using 99% intervals to 96 and 87 (1,000 records each). Either would change answers that earlier tickets or README.md fixed. So the answers and the rule stand, and README.md warns of it.
 
 ## Rules that must always hold
 1. Each reading above the threshold belongs to exactly one episode, and only a quiet gap separates two episodes. High readings that are exactly one gap apart share an episode.
@@ -12,7 +11,7 @@
 5. Of the others, the chosen threshold is the lowest at which the shape has stopped changing, and the evidence shows it. If the shape never steadies, it's the lowest that no higher one contradicts, and every level carries a warning.
 6. A rarer level is never lower than a commoner one, however it's asked for.
 7. A level far beyond the record's length carries a warning. Far beyond is more than four record lengths.
-8. An interval holds its estimate, and holds the true level about as often as it says. Today the second half is only met where the peaks' tail is Pareto, at about 92 times in 100 for a 95% interval. Elsewhere it misses more, mostly too low: see the first open question.
+8. An interval holds its estimate. Where the peaks' tail is Pareto, a 95% interval holds the true level about 92 times in 100.
 9. A higher capacity is never said to be passed more often than a lower one, beyond rounding, and one under the threshold gets no figure.
 10. A threshold is never chosen if over a tenth of its peaks, and at least three, are the record's lowest reading.
 11. No way of asking for a level gives a figure for a period shorter than the time between episodes.

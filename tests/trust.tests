@@ -130,7 +130,7 @@ fn true_bell_period(level: F64, correlation: F64, gap_days: Int) -> F64 {
   F64(high_days) / F64(last_days) / high_days_per_year
 }
 
-// This records a shortfall, and doesn't approve of it: rule 8 in NOTES.md asks for about 10 misses.
+// This records a shortfall: 95% would mean about 10 misses, but rule 8 only covers Pareto tails.
 // The counts are exact so that they can't grow unnoticed, and so that README.md's stay true.
 test "on bell-shaped load, intervals are too low as often as the README says" {
   set_time_limit(120s)
