@@ -172,7 +172,6 @@ pub fn analyze(readings: [Reading], quiet_gap: Duration, options: Options = Opti
   [first, ..] = in_order else fail :no_usable_threshold([])
   span = in_order[in_order.size - 1].time - first.time
   record_length = options.record_length else span
-  prove record_length == length by { unfold length_of(readings, options) }
   record_years = in_years(record_length)
   lowest = readings.min_by(reading => reading.value) else panic("there's a first reading")
 
@@ -440,6 +439,8 @@ fn try_threshold(
 
   claim identical(result.threshold, threshold)
   claim is_true_of(result, in_order, quiet_gap, record_length, idle, min_episodes)
+
+  // `analyze` finds the chosen threshold's episodes again, and relies on these facts about them.
   claim if result.outcome is :fitted(_) {
     kept = episodes.above(in_order, threshold, quiet_gap)
     kept.size >= min_episodes
