@@ -296,3 +296,11 @@ test "stray readings neither hide coarse rounding nor make fine rounding coarse"
   level = analyze(daily(loads), 0s, Options { thresholds: [step / 2.0] }).level(10.0)
   expect level.warnings.has(:coarse_readings) == is_coarse
 }
+
+test "a stray reading just under a meter's step doesn't hide coarse rounding" {
+  seed: u64 = 15461882269894967326
+  rounded = random_excesses(0.0, 1000, seed).map(load => (load / 0.6).round() * 0.6)
+  loads = metered(rounded, 1e4) + random_excesses(0.0, 88, seed)
+  level = analyze(daily(loads), 0s, Options { thresholds: [0.3] }).level(10.0)
+  expect level.warnings.has(:coarse_readings)
+}
