@@ -304,3 +304,11 @@ test "a stray reading just under a meter's step doesn't hide coarse rounding" {
   level = analyze(daily(loads), 0s, Options { thresholds: [0.3] }).level(10.0)
   expect level.warnings.has(:coarse_readings)
 }
+
+test "coarse rounding gets its warning however near a stray reading is to a step" {
+  stray = each(0.6, 1.8) + each(-1.0, 1.0) * 0.1.powi(each(1..=12))
+  rounded = random_excesses(0.0, 200, 1).map(load => (load / 0.6).round() * 0.6)
+  loads = metered(rounded, each(1e4, 1e7)) + [stray]
+  level = analyze(daily(loads), 0s, Options { thresholds: [0.3] }).level(10.0)
+  expect level.warnings.has(:coarse_readings)
+}
