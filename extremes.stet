@@ -315,7 +315,9 @@ fn has_coarse_steps(peaks: [F64], scale: F64) -> Bool {
   claim result == are_coarse(peaks, scale)
 
   values = ties.sorted_and_tied(peaks)
-  tied = ties.repeated(values)
+
+  // They're tied again, since a stray just under a value makes its float error pass for a step.
+  tied = ties.sorted_and_tied(ties.repeated(values))
   if tied.is_empty() { return false }
   if rise_coarsely(values, scale) { return true }
 
@@ -339,7 +341,7 @@ fn rise_coarsely(values: [F64], scale: F64) -> Bool {
 spec fn are_coarse(peaks: [F64], scale: F64) -> Bool {
   opaque
   rising = ties.sorted_and_tied(peaks)
-  tied = ties.those_with_a_tie(rising)
+  tied = ties.sorted_and_tied(ties.repeated(rising))
   (tied.size > 0 and steps_are_over(rising, scale / 3.0))
     or (2 * tied.size > peaks.size
       and tied[0] != tied[tied.size - 1]

@@ -50,11 +50,12 @@ pub fn repeated(rising: [F64]) -> List<F64> {
   proved require rising.is_sorted() and every peak in rising { peak.is_finite() }
 
   claim identical(result, those_with_a_tie(rising))
+  claim every peak in result { peak.is_finite() }
 
   rising.filter(peak => is_repeated(peak, rising))
 }
 
-pub spec fn those_with_a_tie(peaks: [F64]) -> [F64] {
+spec fn those_with_a_tie(peaks: [F64]) -> [F64] {
   opaque
   peaks.filter(peak => peaks.count(other => other == peak) >= 2)
 }
