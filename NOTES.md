@@ -1,9 +1,11 @@
 # Notes
 
 ## Open questions
-- **Should the search for an interval's ends take finer steps?** It can miss a very shallow summit of the likelihood, at a confidence that only just makes it plausible. Take peaks of 0.05479382575562522, 0.6824339809628498, 1.20143005500158, 2.5070559319000427 and 4.626361512777103, above a threshold of 0 in ten years. At a confidence of 0.46731, the 50-year interval ends at 4.6214, though a plausible tail gives 4.6290. At 0.46931 it ends at 4.7330. That was the only one in 8,000 samples of 4 to 30 peaks, with confidences picked to show it. Finer steps would be slower, and would make it rarer without ruling it out. The intervals stand, as the last ticket asked.
+None.
 
 ## Rules that must always hold
+Readings, thresholds and levels are all at today's load, which is that of the latest reading. So is a capacity, once it's divided by a year's factor.
+
 1. Each reading above the threshold belongs to exactly one episode, and only a quiet gap separates two episodes. High readings that are exactly one gap apart share an episode.
 2. An episode counts once, by its peak, however long it lasts.
 3. A threshold that leaves too few episodes is never chosen. Too few is under 30, unless the caller gives another number, down to 3.
@@ -12,15 +14,18 @@
 6. A rarer level is never lower than a commoner one, however it's asked for.
 7. A level far beyond the record's length carries a warning. Far beyond is more than four record lengths.
 8. An interval holds its estimate. Where the peaks' tail is Pareto, a 95% interval holds the true level about 92 times in 100.
-9. A higher capacity is never said to be passed more often than a lower one, beyond rounding, and one under the threshold gets no figure.
-10. A threshold is never chosen if over a tenth of its peaks, and at least three, are the record's lowest reading.
+9. A higher capacity is never said to be passed more often than a lower one, beyond rounding, and one that's under the threshold at today's load, in any year that's asked about, gets no figure.
+10. A threshold is never chosen if over a tenth of its peaks, and at least three, are the record's lowest reading, either as restated or as read.
 11. No way of asking for a level gives a figure for a period shorter than the time between episodes.
+12. A capacity that's given for a chance is never said to have a higher chance, over the same horizon and growth.
+13. A smaller chance never gets a lower capacity. Beyond rounding, a higher capacity or a shorter horizon never gets a higher chance.
+14. With no growth, restating changes no reading, and so no answer.
 
 ## Other rules
 - A reading that equals the threshold isn't above it.
 - Of equal highest readings in an episode, the earliest is its peak.
 - Readings may share a time, and high ones that do are in one episode. A gap of zero makes each time its own episode.
-- A reading that's NaN or infinite is refused, and never skipped.
+- A reading that's NaN or infinite, or that overflows when it's restated, is refused, and never skipped. A factor that's too large for a float doesn't count as an overflow if the restated reading fits.
 - A year is 365.25 days.
 - Proposed thresholds lie halfway between neighboring local peaks, and leave from half of those down to `min_episodes`. A short record starts at four times `min_episodes`, or at all of them.
 - A threshold gets the first verdict that applies: too few episodes, episodes run together, no fit.
@@ -29,7 +34,12 @@
 - Nor has it a fit if over a tenth of its peaks, and at least three, would be more than 10,000 scales above it. That takes a shape of about 5, or readings that pass the threshold only by float error, as 12 × 0.1 passes 1.2.
 - Peaks that differ only by float error count as equal, for proposing thresholds, for having no fit and for `coarse_readings`. That's by at most a millionth both of their size and of the step to the next value down, or up for the lowest. If there's no other value, their differences are taken as real.
 - Zero has no size to judge float error by. So for idle readings, a peak also equals the lowest reading if both are zero but for float error. That's within a millionth of a peak that's at least a million times the size of the next one down. The two highest values of the peaks don't serve for that, since they may be outliers.
-- For a period near the shortest, an interval may reach below the threshold. That end extends the tail downward, and is rough.
+- Peaks as read are compared with the lowest reading as read, for idle readings, and with the fitted tail's own scale, for `coarse_readings`. They may lie under the threshold, so the step that says whether nearly all are equal is the restated median's height above it.
+- For a period near the shortest, or a chance near the highest, an interval may reach below the threshold. That end extends the tail downward, and is rough.
 - A level that's too large for a float is infinite, and so are both ends of an interval that the peaks can't bound, and any end that the search doesn't find. A lower end that's too large for a float is the largest float.
+- A chance's interval is 0 to 0 if no plausible tail reaches the capacity, and 0 to 1 if the peaks can't bound it. An infinite capacity has a chance of 0, and a capacity that's too large for a float is infinite.
+- Only the chance for a capacity warns that the tail never reaches it. The capacity for a chance never does.
+- An invalid number is refused before a capacity that's too low or a chance that's too high. The refusal of a chance gives the highest as a share, in its text too.
+- An answer's text gives the capacity that was asked about in full. It gives the chance that was asked for as a percentage to ten places, or in full if those would misstate it.
 - A number whose size is under 1e-15, or 1e16 or more, is printed in full. Any other in a refusal has five significant figures.
 - Two printed numbers that differ only in trailing zeros, as 100.000 and 100.00 do, don't count as reading differently.
