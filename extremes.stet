@@ -3,8 +3,9 @@
 
 pub module
 
-import ./src/episodes
+import ./src/episodes { Restated }
 import ./src/evidence
+import ./src/growth { in_years, is_valid_growth, restate }
 import ./src/ladder
 import ./src/levels
 import ./src/likelihood { Fit }
@@ -25,7 +26,7 @@ pub type LevelProblem = tail.LevelProblem
 pub type CapacityProblem = tail.CapacityProblem
 
 // 365.25 days.
-pub const year = 8766h
+pub const year: Duration = growth.year
 
 // This is fixed, so that asking for a wider interval on a level doesn't move the threshold.
 const shape_confidence = 0.95
@@ -47,15 +48,20 @@ pub data Options {
   // How long the record was kept. By default, that's from the first reading to the last. Set it if
   // there were outages, or they'll count as quiet time and make the levels too low.
   record_length: Duration? = none,
+
+  // How much the load grew each year, from -0.5 to 1, with 0.03 for 3%. Each reading is restated at
+  // the load of the latest, and so are `thresholds` taken to be.
+  growth: F64 = 0.0,
 }
 
 pub type Problem =
   | negative_gap
-  | reading_not_finite(Size)  // Its position in the input.
+  | reading_not_finite(Size)  // Its position in the input. It may overflow when restated.
   | invalid_min_episodes
   | invalid_thresholds
   | invalid_record_length
   | no_usable_threshold(List<Trial>)
+  | invalid_growth
 
 pub Problem is Shown {
   fn text(self) -> Text {
@@ -65,6 +71,7 @@ pub Problem is Shown {
       :invalid_min_episodes => "min_episodes has to be at least 3"
       :invalid_thresholds => "thresholds has to be one or more finite numbers"
       :invalid_record_length => "record_length has to be positive"
+      :invalid_growth => "growth has to be from -0.5 to 1"
       :no_usable_threshold(trials)
         if trials.any(trial => trial.outcome is :episodes_run_together) =>
           "the episodes run together, filling over half of the record: try a shorter quiet gap"
@@ -84,6 +91,7 @@ pub type Analysis {
   pub readonly episodes: List<Episode>,
   pub readonly evidence: Evidence,
   pub readonly record_years: F64,
+  pub readonly growth: F64,
   fit: Fit,
 }
   claim @fit.tail.threshold.is_finite() and @fit.tail.scale.is_finite()
@@ -96,12 +104,14 @@ pub fn Analysis.tail(self) -> Tail { @fit.tail }
 // spaced. An episode ends when more than `quiet_gap` passes with no reading above the threshold.
 pub fn analyze(readings: [Reading], quiet_gap: Duration, options: Options = Options {}) -> Analysis
     fails Problem {
+  spec restated = restate(readings, options.growth)
   spec length = length_of(readings, options)
-  spec idle = lowest_of(readings)
+  spec idle = lowest_of(restated)
 
+  claim if succeeds { result.growth == options.growth }
   claim if succeeds { result.episodes.size >= options.min_episodes }
   claim if succeeds {
-    episodes.are_those_above(result.episodes, readings, result.tail().threshold, quiet_gap)
+    episodes.are_those_above(result.episodes, restated, result.tail().threshold, quiet_gap)
   }
 
   // Idle readings never make up much of the chosen threshold's peaks.
@@ -141,7 +151,7 @@ pub fn analyze(readings: [Reading], quiet_gap: Duration, options: Options = Opti
   // Each trial's count, verdict and shape are those of the episodes above its threshold.
   claim if succeeds {
     every trial in result.evidence.trials {
-      is_true_of(trial, readings, quiet_gap, length, idle, options.min_episodes)
+      is_true_of(trial, restated, quiet_gap, length, idle, options.min_episodes)
     }
   }
 
@@ -154,11 +164,11 @@ pub fn analyze(readings: [Reading], quiet_gap: Duration, options: Options = Opti
   }
 
   // Bad input is always refused. Good input only is if no threshold that was tried has a fit.
-  claim (succeeds or fails :no_usable_threshold(_)) == is_valid(readings, quiet_gap, options)
+  claim (succeeds or fails :no_usable_threshold(_)) == is_valid(restated, quiet_gap, options)
   claim if fails :no_usable_threshold(tried) {
     every trial in tried {
       trial.outcome is not :fitted(_)
-        and is_true_of(trial, readings, quiet_gap, length, idle, options.min_episodes)
+        and is_true_of(trial, restated, quiet_gap, length, idle, options.min_episodes)
     }
   }
 
@@ -166,39 +176,40 @@ pub fn analyze(readings: [Reading], quiet_gap: Duration, options: Options = Opti
     not tried.is_empty() and if options.thresholds is some(given) { evidence.are_at(tried, given) }
   }
 
-  check_input(readings, quiet_gap, options)
-  var in_order = copy readings
+  var in_order = restate(readings, options.growth)
+  check_input(in_order, quiet_gap, options)
   in_order.sort_by_int(reading => reading.time.micros())
   [first, ..] = in_order else fail :no_usable_threshold([])
   span = in_order[in_order.size - 1].time - first.time
   record_length = options.record_length else span
   record_years = in_years(record_length)
-  lowest = readings.min_by(reading => reading.value) else panic("there's a first reading")
+  lowest = in_order.min_by(reading => reading.value) else panic("there's a first reading")
 
   trials = thresholds_to_try(in_order, quiet_gap, options).map(threshold => {
     try_threshold(in_order, threshold, quiet_gap, record_length, lowest.value, options.min_episodes)
   })
 
   prove every trial in trials {
-    is_true_of(trial, readings, quiet_gap, length, idle, options.min_episodes)
+    is_true_of(trial, restated, quiet_gap, length, idle, options.min_episodes)
   } by {
     order_keeps_a_trial_true(
-      trial, in_order, readings, quiet_gap, length, idle, options.min_episodes,
+      trial, in_order, restated, quiet_gap, length, idle, options.min_episodes,
     )
   }
 
   weighed = evidence.weigh(trials) else fail :no_usable_threshold(trials)
   chosen = trials[weighed.chosen].threshold
   found = episodes.above(in_order, chosen, quiet_gap)
-  proof episodes.order_is_ignored(found, in_order, readings, chosen, quiet_gap)
+  proof episodes.order_is_ignored(found, in_order, restated, chosen, quiet_gap)
   fit = fit_peaks(found, chosen, record_years) else panic("the chosen threshold was fitted before")
-  Analysis { episodes: found, evidence: weighed, record_years, fit }
+  Analysis { episodes: found, evidence: weighed, record_years, growth: options.growth, fit }
 }
 
-spec fn is_valid(readings: [Reading], quiet_gap: Duration, options: Options) -> Bool {
+spec fn is_valid(readings: [Restated], quiet_gap: Duration, options: Options) -> Bool {
   quiet_gap >= 0s
     and options.min_episodes >= 3
-    and (every reading in readings { reading.value.is_finite() })
+    and -0.5 <= options.growth <= 1.0
+    and (every reading in readings { reading.as_read.is_finite() and reading.value.is_finite() })
     and (if options.record_length is some(length) { length > 0s })
     and if options.thresholds is some(given) {
       given.size > 0 and every threshold in given { threshold.is_finite() }
@@ -215,7 +226,7 @@ spec fn length_of(readings: [Reading], options: Options) -> Duration {
 }
 
 // The record's lowest reading, which is taken to be its idle value.
-spec fn lowest_of(readings: [Reading]) -> F64 {
+spec fn lowest_of(readings: [Restated]) -> F64 {
   lowest = readings.min_by(reading => reading.value) else return 0.0
   lowest.value
 }
@@ -223,7 +234,7 @@ spec fn lowest_of(readings: [Reading]) -> F64 {
 // The trial describes the episodes that the readings have above its threshold.
 spec fn is_true_of(
   trial: Trial,
-  readings: [Reading],
+  readings: [Restated],
   quiet_gap: Duration,
   length: Duration,
   idle: F64,
@@ -392,7 +403,7 @@ pub proof fn periods_are_refused_alike(analysis: Analysis, years: F64, confidenc
   }
 }
 
-fn check_input(readings: [Reading], quiet_gap: Duration, options: Options) fails Problem {
+fn check_input(readings: [Restated], quiet_gap: Duration, options: Options) fails Problem {
   if quiet_gap < 0s { fail :negative_gap }
   if options.min_episodes < 3 { fail :invalid_min_episodes }
   if options.record_length is some(length) and length <= 0s { fail :invalid_record_length }
@@ -401,14 +412,14 @@ fn check_input(readings: [Reading], quiet_gap: Duration, options: Options) fails
     fail :invalid_thresholds
   }
 
-  if readings.find_where(reading => not reading.value.is_finite()) is some(at) {
+  if not is_valid_growth(options.growth) { fail :invalid_growth }
+  if readings.find_where(reading => not (reading.as_read.is_finite() and reading.value.is_finite()))
+      is some(at) {
     fail :reading_not_finite(at)
   }
 }
 
-fn in_years(length: Duration) -> F64 { length.float_seconds() / year.float_seconds() }
-
-fn thresholds_to_try(in_order: [Reading], quiet_gap: Duration, options: Options) -> List<F64> {
+fn thresholds_to_try(in_order: [Restated], quiet_gap: Duration, options: Options) -> List<F64> {
   proved require episodes.is_in_time_order(in_order)
   proved require is_valid(in_order, quiet_gap, options)
 
@@ -430,7 +441,7 @@ fn thresholds_to_try(in_order: [Reading], quiet_gap: Duration, options: Options)
 }
 
 fn try_threshold(
-  in_order: [Reading],
+  in_order: [Restated],
   threshold: F64,
   quiet_gap: Duration,
   record_length: Duration,
@@ -474,8 +485,8 @@ fn fit_peaks(found: [Episode], threshold: F64, record_years: F64) -> Fit? {
 
 proof fn order_keeps_a_trial_true(
   trial: Trial,
-  in_order: [Reading],
-  readings: [Reading],
+  in_order: [Restated],
+  readings: [Restated],
   quiet_gap: Duration,
   length: Duration,
   idle: F64,

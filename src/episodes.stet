@@ -3,13 +3,17 @@
 
 pub data Reading { time: Moment, value: F64 }
 
+// A reading whose `value` is at today's load, and was `as_read` at its own time.
+pub data Restated { time: Moment, value: F64, as_read: F64 }
+
 // A run of readings above a threshold. `start` and `end` are the times of its first and last, and
-// `peak` is its highest, or the earliest of those that tie.
-pub data Episode { start: Moment, end: Moment, peak: Reading }
+// `peak` is its highest at today's load, or the earliest of those that tie. `peak_as_read` is that
+// reading's value before it was restated.
+pub data Episode { start: Moment, end: Moment, peak: Reading, peak_as_read: F64 }
 
 pub fn Episode.covers(self, time: Moment) -> Bool { @start <= time <= @end }
 
-pub spec fn is_in_time_order(readings: [Reading]) -> Bool {
+pub spec fn is_in_time_order(readings: [Restated]) -> Bool {
   every later in 0..readings.size {
     every earlier in 0..later { readings[earlier].time <= readings[later].time }
   }
@@ -17,7 +21,7 @@ pub spec fn is_in_time_order(readings: [Reading]) -> Bool {
 
 // Returns the episodes in time order. One ends when more than `quiet_gap` passes with no reading
 // above the threshold.
-pub fn above(readings: [Reading], threshold: F64, quiet_gap: Duration) -> List<Episode> {
+pub fn above(readings: [Restated], threshold: F64, quiet_gap: Duration) -> List<Episode> {
   proved require is_in_time_order(readings)
   require quiet_gap >= 0s
 
@@ -42,11 +46,20 @@ pub fn above(readings: [Reading], threshold: F64, quiet_gap: Duration) -> List<E
     invariant every episode in found { is_unbroken(episode, readings, threshold, quiet_gap) }
 
     if not (reading.value > threshold) { continue }
+    peak = Reading { time: reading.time, value: reading.value }
     if edit found.last() is some(current) and reading.time - current.end <= quiet_gap {
       current.end = reading.time
-      if reading.value > current.peak.value { current.peak = reading }
+      if reading.value > current.peak.value {
+        current.peak = peak
+        current.peak_as_read = reading.as_read
+      }
     } else {
-      found.push(Episode { start: reading.time, end: reading.time, peak: reading })
+      found.push(Episode {
+        start: reading.time,
+        end: reading.time,
+        peak,
+        peak_as_read: reading.as_read,
+      })
     }
   }
 
@@ -66,7 +79,7 @@ pub fn run_together(episodes: [Episode], record_length: Duration) -> Bool {
 // gap separates two. The readings may be in any order.
 pub spec fn are_those_above(
   episodes: [Episode],
-  readings: [Reading],
+  readings: [Restated],
   threshold: F64,
   quiet_gap: Duration,
 ) -> Bool {
@@ -84,7 +97,7 @@ pub spec fn are_those_above(
 }
 
 // The reading falls within the episode, and is no higher than its peak.
-pub spec fn holds(episode: Episode, reading: Reading) -> Bool {
+pub spec fn holds(episode: Episode, reading: Restated) -> Bool {
   episode.start <= reading.time <= episode.end and reading.value <= episode.peak.value
 }
 
@@ -101,18 +114,24 @@ pub spec fn fill_at_most_half(episodes: [Episode], length: Duration) -> Bool {
 }
 
 // The episode's peak, start and end are all real readings above the threshold.
-pub spec fn is_made_from(episode: Episode, readings: [Reading], threshold: F64) -> Bool {
+pub spec fn is_made_from(episode: Episode, readings: [Restated], threshold: F64) -> Bool {
   episode.start <= episode.peak.time <= episode.end
     and episode.peak.value > threshold
-    and (any reading in readings { reading == episode.peak })
+    and (any reading in readings { is_peak_of(episode, reading) })
     and (any reading in readings { reading.value > threshold and reading.time == episode.start })
     and (any reading in readings { reading.value > threshold and reading.time == episode.end })
+}
+
+spec fn is_peak_of(episode: Episode, reading: Restated) -> Bool {
+  reading.time == episode.peak.time
+    and reading.value == episode.peak.value
+    and identical(reading.as_read, episode.peak_as_read)
 }
 
 // No quiet gap lies inside the episode: each high reading after its start closely follows another.
 pub spec fn is_unbroken(
   episode: Episode,
-  readings: [Reading],
+  readings: [Restated],
   threshold: F64,
   quiet_gap: Duration,
 ) -> Bool {
@@ -127,8 +146,8 @@ pub spec fn is_unbroken(
 
 pub proof fn order_is_ignored(
   episodes: [Episode],
-  readings: [Reading],
-  shuffled: [Reading],
+  readings: [Restated],
+  shuffled: [Restated],
   threshold: F64,
   quiet_gap: Duration,
 ) {

@@ -4,7 +4,7 @@
 // often those were taken: the top 1% of readings by the minute may all be from a handful of
 // episodes.
 
-import ./episodes { Reading }
+import ./episodes { Restated }
 import ./ties
 
 const rung_count = 20
@@ -12,7 +12,7 @@ const rung_count = 20
 // Returns thresholds that leave from half of the local peaks down to `min_episodes` of them, in
 // steps of equal ratio. A short record starts lower, to have room to see the shape steady. Tied
 // peaks give the same threshold more than once.
-pub fn thresholds(readings: [Reading], quiet_gap: Duration, min_episodes: Int) -> List<F64> {
+pub fn thresholds(readings: [Restated], quiet_gap: Duration, min_episodes: Int) -> List<F64> {
   proved require episodes.is_in_time_order(readings)
   proved require every reading in readings { reading.value.is_finite() }
   require min_episodes >= 1
@@ -35,7 +35,7 @@ pub fn thresholds(readings: [Reading], quiet_gap: Duration, min_episodes: Int) -
 
 // The values of the readings that are highest within a quiet gap on each side, or earliest among
 // the highest. Whatever the threshold, each episode's peak is one of these.
-fn local_peaks(readings: [Reading], quiet_gap: Duration) -> List<F64> {
+fn local_peaks(readings: [Restated], quiet_gap: Duration) -> List<F64> {
   claim result.is_empty() == readings.is_empty()
   claim every peak in result {
     any reading in readings { identical(reading.value, peak) }

@@ -1,6 +1,8 @@
-import ./samples { hour, hourly }
+import ./samples { hour, restated_hourly }
 
-fn one_to(count: Size) -> List<Reading> { hourly(List.filled_by(count, at => F64(at + 1))) }
+fn one_to(count: Size) -> List<Restated> {
+  restated_hourly(List.filled_by(count, at => F64(at + 1)))
+}
 
 test "thresholds run from the median peak to the last that could leave enough episodes" {
   found = thresholds(one_to(1000), 0s, 30)
@@ -13,7 +15,7 @@ test "a short record may use all of its peaks" {
 }
 
 test "a flat record has a threshold just under it, and an empty one has none" {
-  expect thresholds(hourly([4.0, 4.0]), 0s, 30).all(threshold => 3.999 < threshold < 4.0)
+  expect thresholds(restated_hourly([4.0, 4.0]), 0s, 30).all(threshold => 3.999 < threshold < 4.0)
   expect thresholds([], 0s, 30).is_empty()
 }
 
@@ -23,10 +25,10 @@ test "local peaks match a comparison of every pair" (
   steps: List<(Small, Small)>,
   gap_hours: Small,
 ) {
-  var readings = List<Reading>(), elapsed = 0
+  var readings = List<Restated>(), elapsed = 0
   for (wait, value) in steps {
     elapsed += wait
-    readings.push(Reading { time: hour(elapsed), value: F64(value) })
+    readings.push(Restated { time: hour(elapsed), value: F64(value), as_read: 0.0 })
   }
 
   var expected = List<F64>()

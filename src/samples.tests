@@ -2,7 +2,8 @@
 
 import math { tau }
 import random
-import ./episodes { Reading }
+import ./episodes { Reading, Restated }
+import ./growth { restate }
 
 // The excess that a generalized Pareto peak of scale 1 passes with this probability.
 pub fn pareto_excess(shape: F64, probability: F64) -> F64 {
@@ -25,6 +26,8 @@ pub fn hourly(values: [F64]) -> List<Reading> {
   List.filled_by(values.size, at => Reading { time: hour(at), value: values[at] })
 }
 
+pub fn restated_hourly(values: [F64]) -> List<Restated> { restate(hourly(values), 0.0) }
+
 pub fn daily(values: [F64]) -> List<Reading> {
   List.filled_by(values.size, at => Reading { time: hour(24 * at), value: values[at] })
 }
@@ -44,6 +47,15 @@ pub fn seasonal(seed: Int, days: Size) -> List<Reading> {
 }
 
 expect seasonal(11, 2).map(reading => reading.value.to_fixed(3)) == ["94.003", "101.370"]
+
+// What would have been read, had the load grown each year up to the last of these readings.
+pub fn with_growth(readings: [Reading], growth: F64) -> List<Reading> {
+  latest = readings[readings.size - 1].time
+  readings.map(reading => {
+    years = (latest - reading.time).float_seconds() / (365.25 * 86400.0)
+    Reading { ..reading, value: reading.value / (1.0 + growth).pow(years) }
+  })
+}
 
 // The loads as worked out from a meter's running total, which shows tenths and begins at `start`.
 // Loads that should be equal then differ in their last digits.
