@@ -95,7 +95,9 @@ pub type Analysis {
   fit: Fit,
 }
   claim @fit.tail.threshold.is_finite() and @fit.tail.scale.is_finite()
-  claim every episode in @episodes { episode.peak.value.is_finite() }
+  claim every episode in @episodes {
+    episode.peak.value.is_finite() and episode.peak_as_read.is_finite()
+  }
 
 // The chosen threshold, and what was fitted above it.
 pub fn Analysis.tail(self) -> Tail { @fit.tail }
@@ -106,7 +108,7 @@ pub fn analyze(readings: [Reading], quiet_gap: Duration, options: Options = Opti
     fails Problem {
   spec restated = restate(readings, options.growth)
   spec length = length_of(readings, options)
-  spec idle = lowest_of(restated)
+  spec idle = idle_of(restated)
 
   claim if succeeds { result.growth == options.growth }
   claim if succeeds { result.episodes.size >= options.min_episodes }
@@ -115,9 +117,7 @@ pub fn analyze(readings: [Reading], quiet_gap: Duration, options: Options = Opti
   }
 
   // Idle readings never make up much of the chosen threshold's peaks.
-  claim if succeeds {
-    ties.few_are_at(result.episodes.map(episode => episode.peak.value), idle)
-  }
+  claim if succeeds { few_are_idle(result.episodes, idle) }
 
   // `record_years` is the record's length, and the episodes fill at most half of that.
   claim if succeeds {
@@ -178,15 +178,17 @@ pub fn analyze(readings: [Reading], quiet_gap: Duration, options: Options = Opti
 
   var in_order = restate(readings, options.growth)
   check_input(in_order, quiet_gap, options)
+  least = in_order.min_by(reading => reading.value) else fail :no_usable_threshold([])
+  least_read = in_order.min_by(reading => reading.as_read) else panic("there's a reading")
+  lowest = Idle { restated: least.value, as_read: least_read.as_read }
+
   in_order.sort_by_int(reading => reading.time.micros())
-  [first, ..] = in_order else fail :no_usable_threshold([])
-  span = in_order[in_order.size - 1].time - first.time
+  span = in_order[in_order.size - 1].time - in_order[0].time
   record_length = options.record_length else span
   record_years = in_years(record_length)
-  lowest = in_order.min_by(reading => reading.value) else panic("there's a first reading")
 
   trials = thresholds_to_try(in_order, quiet_gap, options).map(threshold => {
-    try_threshold(in_order, threshold, quiet_gap, record_length, lowest.value, options.min_episodes)
+    try_threshold(in_order, threshold, quiet_gap, record_length, lowest, options.min_episodes)
   })
 
   prove every trial in trials {
@@ -226,9 +228,18 @@ spec fn length_of(readings: [Reading], options: Options) -> Duration {
 }
 
 // The record's lowest reading, which is taken to be its idle value.
-spec fn lowest_of(readings: [Restated]) -> F64 {
-  lowest = readings.min_by(reading => reading.value) else return 0.0
-  lowest.value
+data Idle { restated: F64, as_read: F64 }
+
+spec fn idle_of(readings: [Restated]) -> Idle {
+  Idle {
+    restated: readings.min_by(reading => reading.value)?.value else 0.0,
+    as_read: readings.min_by(reading => reading.as_read)?.as_read else 0.0,
+  }
+}
+
+spec fn few_are_idle(found: [Episode], idle: Idle) -> Bool {
+  ties.few_are_at(found.map(episode => episode.peak.value), idle.restated)
+    and ties.few_are_at(found.map(episode => episode.peak_as_read), idle.as_read)
 }
 
 // The trial describes the episodes that the readings have above its threshold.
@@ -237,7 +248,7 @@ spec fn is_true_of(
   readings: [Restated],
   quiet_gap: Duration,
   length: Duration,
-  idle: F64,
+  idle: Idle,
   min_episodes: Int,
 ) -> Bool {
   opaque
@@ -252,7 +263,7 @@ spec fn describes(
   trial: Trial,
   found: [Episode],
   length: Duration,
-  idle: F64,
+  idle: Idle,
   min_episodes: Int,
 ) -> Bool {
   opaque
@@ -263,7 +274,11 @@ spec fn describes(
   }
 
   peaks = found.map(episode => episode.peak.value)
-  if ties.are_too_often_idle(peaks, idle) { return trial.outcome is :no_fit }
+  if ties.are_too_often_idle(peaks, idle.restated)
+      or are_flat_as_read(found, trial.threshold, idle) {
+    return trial.outcome is :no_fit
+  }
+
   fit = likelihood.fit(peaks, trial.threshold, in_years(length))
     else return trial.outcome is :no_fit
   trial.outcome is :fitted(shape)
@@ -300,7 +315,8 @@ pub fn Analysis.level(self, years: F64, confidence: F64 = 0.95) -> Level fails L
 
   claim if succeeds {
     result.warnings.has(:coarse_readings)
-      == are_coarse(@episodes.map(episode => episode.peak.value), @tail().scale)
+      == (are_coarse(@episodes.map(episode => episode.peak.value), @tail().scale)
+        or are_coarse(@episodes.map(episode => episode.peak_as_read), @tail().scale))
   }
 
   tail.check_years(years)
@@ -312,7 +328,11 @@ pub fn Analysis.level(self, years: F64, confidence: F64 = 0.95) -> Level fails L
   if not @evidence.is_confirmed() { warnings.push(:unconfirmed_threshold) }
   if @fit.tail.shape <= irregular_shape { warnings.push(:abrupt_ceiling) }
   peaks = @episodes.map(episode => episode.peak.value)
-  if has_coarse_steps(peaks, @fit.tail.scale) { warnings.push(:coarse_readings) }
+  as_read = @episodes.map(episode => episode.peak_as_read)
+  if has_coarse_steps(peaks, @fit.tail.scale)
+      or (as_read != peaks and has_coarse_steps(as_read, @fit.tail.scale)) {
+    warnings.push(:coarse_readings)
+  }
 
   Level { years, value, confidence, interval: @fit.level_interval(years, confidence), warnings }
 }
@@ -445,7 +465,7 @@ fn try_threshold(
   threshold: F64,
   quiet_gap: Duration,
   record_length: Duration,
-  idle: F64,
+  idle: Idle,
   min_episodes: Int,
 ) -> Trial {
   proved require episodes.is_in_time_order(in_order)
@@ -458,7 +478,7 @@ fn try_threshold(
     kept = episodes.above(in_order, threshold, quiet_gap)
     kept.size >= min_episodes
       and episodes.fill_at_most_half(kept, record_length)
-      and ties.few_are_at(kept.map(episode => episode.peak.value), idle)
+      and few_are_idle(kept, idle)
   }
 
   found = episodes.above(in_order, threshold, quiet_gap)
@@ -466,7 +486,8 @@ fn try_threshold(
     :too_few_episodes
   } else if episodes.run_together(found, record_length) {
     :episodes_run_together
-  } else if ties.are_too_often_idle(found.map(episode => episode.peak.value), idle) {
+  } else if ties.are_too_often_idle(found.map(episode => episode.peak.value), idle.restated)
+      or are_flat_as_read(found, threshold, idle) {
     :no_fit
   } else if fit_peaks(found, threshold, in_years(record_length)) is some(fit) {
     :fitted(Shape { value: fit.tail.shape, interval: fit.shape_interval(shape_confidence) })
@@ -475,6 +496,20 @@ fn try_threshold(
   }
 
   Trial { threshold, episode_count: found.size, outcome }
+}
+
+// Whether too many peaks were idle as read, or nearly all were equal. Restating spreads those out.
+fn are_flat_as_read(found: [Episode], threshold: F64, idle: Idle) -> Bool {
+  // With nothing restated, the tests of the restated peaks cover these.
+  if idle.as_read == idle.restated
+      and found.all(episode => episode.peak_as_read == episode.peak.value) {
+    return false
+  }
+
+  as_read = found.map(episode => episode.peak_as_read)
+  restated = found.map(episode => episode.peak.value)
+  ties.are_too_often_idle(as_read, idle.as_read)
+    or ties.are_nearly_all_equal_as_read(as_read, restated, threshold)
 }
 
 fn fit_peaks(found: [Episode], threshold: F64, record_years: F64) -> Fit? {
@@ -489,7 +524,7 @@ proof fn order_keeps_a_trial_true(
   readings: [Restated],
   quiet_gap: Duration,
   length: Duration,
-  idle: F64,
+  idle: Idle,
   min_episodes: Int,
 ) {
   require is_permutation(in_order, readings)

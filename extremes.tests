@@ -405,10 +405,7 @@ test "a record with enough busy months, or just a tenth idle, gets its levels" {
 
 test "one stray reading doesn't hide the warning of coarse rounding" {
   (value, expected) = each((3.0, "5.5114"), (3.1, "5.5139"))
-  var readings = List.filled_by(365, at => {
-    Reading { time: hour(240 * at), value: (365.0 / (F64(at) + 0.5)).ln().round() }
-  })
-
+  var readings = rounded_record()
   readings[20].value = value
   level = analyze(readings, 72h, Options { thresholds: [0.5] }).level(10.0)
   expect level.value.to_fixed(4) == expected
@@ -491,4 +488,59 @@ test "an invalid growth is refused, and so is a reading that overflows when it's
   invalid = Options { growth: each(3.0, 1.001, -0.501, -0.6, F64.nan()) }
   expect analyze(readings, 72h, invalid) fails :invalid_growth
   expect refusal(readings, 72h, invalid) == "growth has to be from -0.5 to 1"
+}
+
+test "restating doesn't hide idle readings" {
+  readings = idle_record(120, 25).map(reading => Reading { ..reading, value: reading.value + 5.0 })
+  options = Options { growth: each(0.03, -0.03) }
+  expect refusal(readings, 72h, options).starts_with("no tail fits the peaks")
+  expect trials_of(readings, 72h, options).all(trial => trial.outcome == :no_fit)
+}
+
+test "readings that are only idle once restated have no fit" {
+  readings = idle_record(120, 25).map(reading => Reading { ..reading, value: reading.value + 5.0 })
+  options = Options { growth: 0.03, thresholds: [4.0] }
+  expect trials_of(with_growth(readings, 0.03), 72h, options).map(trial => trial.outcome)
+    == [:no_fit]
+}
+
+test "with growth, a tenth of the peaks may still be idle as read, and no more" {
+  (busy_count, is_fitted) = each((27, true), (26, false))
+  readings = idle_record(30, busy_count)
+    .map(reading => { Reading { ..reading, value: reading.value + 5.0 } })
+
+  trials = trials_of(readings, 72h, Options { growth: 0.03, thresholds: [4.0] })
+  expect (trials[0].outcome is :fitted(_)) == is_fitted
+}
+
+test "restating doesn't hide equal peaks, even if they were read under the threshold" {
+  (unequal_count, is_fitted) = each((10, true), (9, false))
+  error = each(0.0, 1e-12)
+  values = List.filled_by(100, at => {
+    if at < unequal_count { 101.0 + F64(at) } else { 100.0 + error * F64(at % 3) }
+  })
+
+  // The last reading is ten years on, so the others are restated at over 130.
+  readings = daily(values) + [Reading { time: hour(87660), value: 0.0 }]
+  trial = trials_of(readings, 0s, Options { growth: 0.03, thresholds: [each(50.0, 120.0)] })[0]
+  expect trial.episode_count == 100 and (trial.outcome is :fitted(_)) == is_fitted
+}
+
+// Ten years of exponential readings, ten days apart, rounded to whole numbers.
+fn rounded_record() -> List<Reading> {
+  List.filled_by(365, at => {
+    Reading { time: hour(240 * at), value: (365.0 / (F64(at) + 0.5)).ln().round() }
+  })
+}
+
+test "restating doesn't hide coarse rounding" {
+  level = analyze(rounded_record(), 72h, Options { growth: 0.001, thresholds: [0.5] }).level(10.0)
+  expect level.value.to_fixed(4) == "5.5666" and level.warnings.has(:coarse_readings)
+}
+
+test "peaks that are only coarse once restated get the warning" {
+  options = Options { growth: 0.03, thresholds: [0.5] }
+  level = analyze(with_growth(rounded_record(), 0.03), 72h, options).level(10.0)
+  expect level.warnings.has(:coarse_readings)
+  expect not grown_analysis().level(10.0).warnings.has(:coarse_readings)
 }

@@ -73,8 +73,26 @@ fn is_repeated(value: F64, rising: [F64]) -> Bool {
 pub fn are_nearly_all_equal(peaks: [F64], threshold: F64) -> Bool {
   require not peaks.is_empty()
 
-  median = peaks.sorted()[peaks.size / 2]
-  10 * peaks.count(peak => are_equal(median, peak, median - threshold)) > 9 * peaks.size
+  median = median_of(peaks)
+  nearly_all_equal(peaks, median, median - threshold)
+}
+
+// The same for the peaks as they were read. Those may lie under the threshold, which is at today's
+// load, so the step down to it is taken from the restated peaks.
+pub fn are_nearly_all_equal_as_read(as_read: [F64], restated: [F64], threshold: F64) -> Bool {
+  require not as_read.is_empty() and not restated.is_empty()
+
+  nearly_all_equal(as_read, median_of(as_read), median_of(restated) - threshold)
+}
+
+fn nearly_all_equal(peaks: [F64], value: F64, step: F64) -> Bool {
+  10 * peaks.count(peak => are_equal(value, peak, step)) > 9 * peaks.size
+}
+
+fn median_of(peaks: [F64]) -> F64 {
+  require not peaks.is_empty()
+
+  peaks.sorted()[peaks.size / 2]
 }
 
 // Whether over a tenth of the peaks, and at least three, equal `idle`, which is the record's lowest
