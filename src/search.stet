@@ -1,4 +1,4 @@
-// Finds where a function of one number is highest.
+// Finds where a function of one number is highest, or where a test of one starts to hold.
 
 pub data Point { at: F64, height: F64 }
 
@@ -48,4 +48,16 @@ fn climb(start: Point, from: F64, to: F64, height_at: fn(F64) -> F64) -> Point {
   }
 
   best
+}
+
+// Returns the lowest float that's enough, or infinity if no finite one is. Every float above one
+// that's enough has to be enough too.
+pub fn lowest_where(is_enough: fn(F64) -> Bool) -> F64 {
+  var low = (-F64.infinity()).ordered_bits(), high = F64.infinity().ordered_bits()
+  while low < high {
+    middle = low + (high - low) / 2
+    if is_enough(F64.from_ordered_bits(middle)) { high = middle } else { low = middle + 1 }
+  }
+
+  F64.from_ordered_bits(high)
 }

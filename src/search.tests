@@ -15,3 +15,8 @@ test "a top is found at the edge of a narrow range where the function is defined
 }
 
 expect highest([0.0, 1.0], _ => -F64.infinity()) is none
+
+test "the lowest float that's enough is found exactly" {
+  least = each(-F64.infinity(), -1e300, -0.1, 5e-324, 3.0, F64.max_value(), F64.infinity())
+  expect lowest_where(number => number >= least) == least
+}

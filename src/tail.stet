@@ -43,7 +43,8 @@ pub fn Tail.return_period(self, level: F64) -> F64 fails CapacityProblem {
   @years_between(level)
 }
 
-fn Tail.years_between(self, level: F64) -> F64 {
+// `return_period`, for a caller that has already ruled out its refusals.
+pub fn Tail.years_between(self, level: F64) -> F64 {
   require level >= @threshold
 
   // An overflow on the way would read as a ceiling, and make every rarer level too low.

@@ -1,0 +1,73 @@
+// One episode a year passes 100, and one in (1 + x / 20)² passes it by more than x.
+const heavy = Tail { threshold: 100.0, scale: 10.0, shape: 0.5, episodes_per_year: 1.0 }
+
+test "a chance adds up the years, each at the load of its middle" {
+  // With 21% growth, the first two years have factors of 1.1 and 1.331.
+  expected = (1.0 + (242.0 - 100.0) / 20.0).powi(-2) + (1.0 + (200.0 - 100.0) / 20.0).powi(-2)
+  expect Outlook(heavy, 2, 0.21).chance(266.2).is_near(1.0 - (-expected).exp(), 1e-14)
+}
+
+test "a tiny chance isn't rounded to zero, and an infinite capacity has none" {
+  expect (Outlook(heavy, 1, 0.0).chance(2e21) / 1e-40).is_near(1.0, 1e-12)
+  tail = Tail { ..heavy, shape: each(-0.5, 0.0, 0.5) }
+  expect "{Outlook(tail, 100, each(-0.5, 1.0)).chance(F64.infinity())}" == "0"
+}
+
+fn too_low(outlook: Outlook, capacity: F64) -> TooLow? {
+  _ = outlook.chance(capacity) catch problem {
+    :under_threshold(low) = problem else panic("the capacity is a number")
+    return low
+  }
+
+  none
+}
+
+test "a refusal gives the first year under the threshold, and the lowest capacity for all years" {
+  (threshold, growth, capacity, year, lowest) = each(
+    (100.0, 0.21, 120.0, 2, 161.051),
+    (100.0, -0.19, 50.0, 1, 90.0),
+    (-100.0, 0.21, -150.0, 1, -110.0),
+    (-100.0, -0.19, -80.0, 2, -59.049),
+  )
+
+  low = too_low(Outlook(Tail { ..heavy, threshold }, 3, growth), capacity) else panic("it's low")
+  expect low.year == year and low.lowest.is_near(lowest, 1e-12)
+}
+
+test "the lowest capacity that a refusal gives is answered, and the float below it isn't" {
+  tail = Tail { ..heavy, threshold: each(113.2, -7.3, 0.0, 1e-320, 1e300, -1e308) }
+  outlook = Outlook(tail, each(1, 7, 100), each(-0.5, -0.02, 0.0, 0.03, 1.0))
+  low = too_low(outlook, -F64.infinity()) else panic("no capacity is lower")
+  expect too_low(outlook, low.lowest) is none and "{low.lowest}" != "-0"
+  expect too_low(outlook, low.lowest.nextafter(-F64.infinity()))?.lowest == low.lowest
+}
+
+type Horizon = Int where 1 <= it <= 99
+type Percent = Int where -50 <= it <= 100
+type Tenths = Int where -10 <= it <= 30
+
+test "a higher capacity or a shorter horizon never has a higher chance" (
+  horizon: Horizon,
+  growth: Percent,
+  shape: Tenths,
+  is_negative: Bool,
+  drawn: List<F64>,
+) {
+  tail = Tail {
+    ..heavy,
+    threshold: if is_negative { -30.0 } else { 100.0 },
+    shape: F64(shape) / 10.0,
+  }
+
+  shorter = Outlook(tail, horizon, F64(growth) / 100.0)
+  longer = Outlook(tail, horizon + 1, F64(growth) / 100.0)
+  lowest = longer.lowest_capacity()
+  usual = List.filled_by(30, at => lowest + lowest.abs() * F64(at * at) / 100.0)
+  var least = 1.0
+  for capacity in (usual + drawn.filter(number => number >= lowest)).sorted() {
+    chance = longer.chance(capacity)
+    expect 0.0 <= chance <= least * (1.0 + 1e-12)
+    expect shorter.chance(capacity) <= chance * (1.0 + 1e-12)
+    least = min(least, chance)
+  }
+}
