@@ -1,9 +1,10 @@
 // Fits a generalized Pareto tail to peaks by maximum likelihood, and finds profile-likelihood
-// intervals for its shape and its levels.
+// intervals for its shape, its levels and the plans that are made from it.
 //
 // It uses Grimshaw's reduction. Among the tails that share a ratio of shape to scale, one pass over
 // the peaks gives the likelihood of them all, so only that ratio has to be searched.
 
+import ./outlook { Outlook, PlanProblem, chance_of_any }
 import ./search
 import ./tail { LevelProblem, Tail }
 import ./ties
@@ -13,6 +14,9 @@ import ./ties
 // exponential tail at 0, and run from a ceiling within 1e-12 of that peak to the end of the floats.
 const bends: List<F64> = List.filled_by(57, step => (F64(step - 20) / 5.0).sinh())
 const last_bend = bends[bends.size - 1]
+
+// The log of a count of episodes that's too small for a float, and so gives a chance of zero.
+const log_of_none = -800.0
 
 pub data Interval { low: F64, high: F64 }
 
@@ -95,6 +99,60 @@ pub fn Fit.level_interval(self, years: F64, confidence: F64) -> Interval fails L
   @interval(@tail.bare_level(years), confidence, (family, budget, side) => {
     @level_at(family.furthest_reach(rarity, budget, side), family.ratio)
   })
+}
+
+// The range of a capacity's chance, over the same tails as a level's interval.
+pub fn Fit.chance_interval(self, outlook: Outlook, capacity: F64, confidence: F64) -> Interval
+    fails PlanProblem {
+  chance = outlook.chance(capacity)
+  logs = @interval((-(-chance).log1p()).ln(), confidence, (family, budget, side) => {
+    log_count = @furthest_log_count(outlook, capacity, family, budget, side)
+
+    // Many families may have no chance at all, and a search would stall where they're level. So
+    // they slope up toward the heavier tails, of which only the last few may reach the capacity.
+    if log_count < log_of_none { log_of_none + family.ratio.log1p() - last_bend } else { log_count }
+  })
+
+  Interval {
+    low: min(chance, chance_of_any(logs.low.exp())),
+    high: max(chance, chance_of_any(logs.high.exp())),
+  }
+}
+
+// The log of the most or fewest episodes that a family's plausible tails expect to pass a capacity
+// within the horizon.
+fn Fit.furthest_log_count(
+  self,
+  outlook: Outlook,
+  capacity: F64,
+  family: Family,
+  budget: F64,
+  side: Side,
+) -> F64 {
+  reaches = outlook.factors.map(factor => @reach_at(capacity / factor, family.ratio))
+  nearest = reaches.min() else panic("a horizon has a year")
+  if not nearest.is_finite() { return -nearest }
+
+  // The years are added up as multiples of the worst, so that the sum can't underflow.
+  log_rate = @tail.episodes_per_year.ln()
+  family.furthest(budget, side, (scale, shift) => {
+    multiple = reaches.sum(reach => ((nearest - reach) / scale).exp())
+
+    // The search would take an overflow for a tail that isn't defined.
+    rarity = (nearest / scale).clamp(-F64.max_value(), F64.max_value())
+    log_rate + shift - rarity + multiple.ln()
+  })
+}
+
+// The reverse of `level_at`. It's infinite for a level that's beyond an end of the family's tails.
+fn Fit.reach_at(self, level: F64, ratio: F64) -> F64 {
+  height = level - @tail.threshold
+  half_height = level / 2.0 - @tail.threshold / 2.0
+  excess = if height.is_finite() { height / @unit } else { half_height / @unit * 2.0 }
+  if ratio == 0.0 { return excess }
+  if ratio * excess <= -1.0 { return F64.infinity().copysign(excess) }
+  if (ratio * excess).is_finite() { return (ratio * excess).log1p() / ratio }
+  ((2.0 * ratio.abs()).ln() + half_height.abs().ln() - @unit.ln()) / ratio
 }
 
 // The level that a reach stands for, in the family with this ratio.
@@ -234,13 +292,18 @@ fn Family.furthest_shape(self, budget: F64, side: Side) -> F64 {
 }
 
 // `rarity` is the log of how many episodes the fitted rate expects in the return period. Within a
-// family, a level rises with its "reach", which is scale times rarity. So this finds the best way
-// to split the budget between moving the scale and moving the rate.
+// family, a level rises with its "reach", which is scale times rarity.
 fn Family.furthest_reach(self, rarity: F64, budget: F64, side: Side) -> F64 {
+  @furthest(budget, side, (scale, shift) => scale * (rarity + shift))
+}
+
+// Finds the best way to split the budget between moving the scale and moving the rate. `quantity`
+// is given a scale and a shift in the log of the rate, and has to rise with the shift.
+fn Family.furthest(self, budget: F64, side: Side, quantity: fn(F64, F64) -> F64) -> F64 {
   shrinks = @shrinks(budget)
   knots = [shrinks.low, (shrinks.low + shrinks.high) / 2.0, shrinks.high]
   height = search.highest(knots, shrink => {
-    side.sign * @scale(shrink) * (rarity + shift_losing(budget - loss(shrink), side))
+    side.sign * quantity(@scale(shrink), shift_losing(budget - loss(shrink), side))
   })
 
   // A search that finds nothing rules nothing out.

@@ -245,3 +245,57 @@ fn likeliest_with_shape(excesses: [F64], shape: F64) -> GridTail {
 
   tails.max_by(tail => tail.likelihood) else panic("the grid isn't empty")
 }
+
+// The textbook count of episodes that pass a capacity, with the tail extended downward if need be.
+fn plain_count(tail: Tail, capacity: F64, horizon: Int, growth: F64) -> F64 {
+  var count = 0.0
+  for year in 1..=horizon {
+    excess = capacity / (1.0 + growth).pow(F64(year) - 0.5) - tail.threshold
+    count += max(1.0 + tail.shape * excess / tail.scale, 0.0).pow(-1.0 / tail.shape)
+  }
+
+  tail.episodes_per_year * count
+}
+
+test "the textbook profile likelihood has dropped by 1.92 at each end of a chance's interval" {
+  excesses = random_excesses(each(-0.2, 0.0, 0.6), 40, 1)
+  growth = each(-0.1, 0.0, 0.05)
+  found = fitted(excesses)
+  best = plain_likelihood(excesses, found.tail.scale, found.tail.shape) + 40.0 * 4.0.ln() - 40.0
+  capacity = found.tail.bare_level(4.0)
+  interval = found.chance_interval(Outlook(found.tail, 3, growth), capacity, 0.95)
+  for chance in [interval.low, interval.high] {
+    profile = grid_maximum((shape, log_scale) => {
+      tail = Tail { threshold: 0.0, scale: log_scale.exp(), shape, episodes_per_year: 1.0 }
+      rate = -(1.0 - chance).ln() / plain_count(tail, capacity, 3, growth)
+      plain_likelihood(excesses, tail.scale, shape) + 40.0 * rate.ln() - 10.0 * rate
+    })
+
+    expect (best - profile).is_near(1.920729, 1e-5)
+  }
+}
+
+test "a chance's interval rises from zero just where the capacity is in a plausible tail's reach" {
+  found = fitted(ideal_excesses(each(-0.9, -0.6), each(40, 300)))
+  outlook = Outlook(found.tail, 1, 0.0)
+  years = each(1e3, 1e6, 1e9)
+  level = found.level_interval(years, 0.95).high
+  expect outlook.chance(level) == 0.0
+
+  interval = found.chance_interval(outlook, level, 0.95)
+  expect interval.low == 0.0 and (interval.high * years).is_near(1.0, 0.01)
+  expect found.chance_interval(outlook, 2.0 * level, 0.95) == Interval { low: 0.0, high: 0.0 }
+}
+
+test "a huge capacity has next to no chance under any plausible tail, in units of any size" {
+  unit = each(1e-300, 1.0, 1e100)
+  found = fitted(ideal_excesses(each(-0.5, 0.0, 0.5), 40).map(excess => unit * excess))
+  capacity = each(1e200, F64.max_value(), F64.infinity())
+  expect found.chance_interval(Outlook(found.tail, 10, 0.03), capacity, 0.95).high < 1e-50
+}
+
+test "a chance that the peaks can't bound may be anything" {
+  found = fitted([1.0, 2.0, 9.0])
+  expect found.chance_interval(Outlook(found.tail, 1, 0.0), 20.0, 1.0 - 1e-15)
+    == Interval { low: 0.0, high: 1.0 }
+}
