@@ -9,6 +9,8 @@ import ./src/growth { in_years, is_valid_growth, restate }
 import ./src/ladder
 import ./src/levels
 import ./src/likelihood { Fit }
+import ./src/outlook { Outlook }
+import ./src/plans
 import ./src/tail
 import ./src/ties
 
@@ -24,6 +26,9 @@ pub type Level = levels.Level
 pub type Warning = levels.Warning
 pub type LevelProblem = tail.LevelProblem
 pub type CapacityProblem = tail.CapacityProblem
+pub type Chance = plans.Chance
+pub type PlanProblem = outlook.PlanProblem
+pub type TooLow = outlook.TooLow
 
 // 365.25 days.
 pub const year: Duration = growth.year
@@ -302,29 +307,51 @@ pub fn Analysis.level(self, years: F64, confidence: F64 = 0.95) -> Level fails L
   }
 
   claim if succeeds {
-    result.warnings.has(:far_beyond_record) == (years > 4.0 * @record_years)
+    @are_warnings_due(result.warnings, years > 4.0 * @record_years)
   }
 
-  claim if succeeds {
-    result.warnings.has(:unconfirmed_threshold) == not evidence.holds_up_to_half(@evidence)
-  }
-
-  claim if succeeds {
-    result.warnings.has(:abrupt_ceiling) == (@tail().shape <= -0.5)
-  }
-
-  claim if succeeds {
-    result.warnings.has(:coarse_readings)
-      == (are_coarse(@episodes.map(episode => episode.peak.value), @tail().scale)
-        or are_coarse(@episodes.map(episode => episode.peak_as_read), @tail().scale))
-  }
+  claim if succeeds { not result.warnings.has(:never_reached) }
 
   tail.check_years(years)
   if not (0.0 < confidence < 1.0) { fail :invalid_confidence }
   value = @fit.tail.bare_level(years)
+  warnings = @warnings(@is_far_beyond(years))
+  Level { years, value, confidence, interval: @fit.level_interval(years, confidence), warnings }
+}
+
+// Returns the chance that a capacity is passed within `horizon` years of the latest reading, and an
+// interval around it. The load goes on growing as in the record, unless `future_growth` is given.
+pub fn Analysis.chance_of_passing(
+  self,
+  capacity: F64,
+  horizon: Int,
+  confidence: F64 = 0.95,
+  future_growth: F64? = none,
+) -> Chance fails PlanProblem {
+  ahead = Outlook(@fit.tail, horizon, future_growth else @growth)
+  if not (0.0 < confidence < 1.0) { fail :invalid_confidence }
+  value = ahead.chance(capacity)
+  var warnings = @plan_warnings(ahead, capacity)
+  if value == 0.0 { warnings.push(:never_reached) }
+  interval = @fit.chance_interval(ahead, capacity, confidence)
+  Chance { capacity, horizon, value, confidence, interval, warnings }
+}
+
+fn Analysis.plan_warnings(self, ahead: Outlook, capacity: F64) -> List<Warning> {
+  @warnings(
+    @is_far_beyond(F64(ahead.factors.size))
+      or ahead.return_periods(capacity).all(years => @is_far_beyond(years))
+  )
+}
+
+fn Analysis.is_far_beyond(self, years: F64) -> Bool { years > far_beyond * @record_years }
+
+// The warnings that every kind of answer carries.
+fn Analysis.warnings(self, is_far_beyond: Bool) -> List<Warning> {
+  claim @are_warnings_due(result, is_far_beyond) and not result.has(:never_reached)
 
   var warnings = List<Warning>()
-  if years > far_beyond * @record_years { warnings.push(:far_beyond_record) }
+  if is_far_beyond { warnings.push(:far_beyond_record) }
   if not @evidence.is_confirmed() { warnings.push(:unconfirmed_threshold) }
   if @fit.tail.shape <= irregular_shape { warnings.push(:abrupt_ceiling) }
   peaks = @episodes.map(episode => episode.peak.value)
@@ -334,7 +361,17 @@ pub fn Analysis.level(self, years: F64, confidence: F64 = 0.95) -> Level fails L
     warnings.push(:coarse_readings)
   }
 
-  Level { years, value, confidence, interval: @fit.level_interval(years, confidence), warnings }
+  warnings
+}
+
+// Each of a level's four warnings is there just if it applies.
+spec fn Analysis.are_warnings_due(self, warnings: [Warning], is_far_beyond: Bool) -> Bool {
+  warnings.has(:far_beyond_record) == is_far_beyond
+    and warnings.has(:unconfirmed_threshold) == (not evidence.holds_up_to_half(@evidence))
+    and warnings.has(:abrupt_ceiling) == (@tail().shape <= -0.5)
+    and warnings.has(:coarse_readings)
+      == (are_coarse(@episodes.map(episode => episode.peak.value), @tail().scale)
+        or are_coarse(@episodes.map(episode => episode.peak_as_read), @tail().scale))
 }
 
 // Whether the peaks tie, in steps of more than a third of the tail's scale. Rounding that coarse

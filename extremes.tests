@@ -437,11 +437,14 @@ test "a bare level is refused for too short a period, or an invalid one" {
   expect tail.bare_level(each(0.0, -1.0, F64.nan(), F64.infinity())) fails :invalid_years
 }
 
-test "an interval takes in the plausible tails around a lesser summit of the likelihood" {
+fn five_peaks() -> Analysis {
   values = [1.0, 2.0, 4.0, 6.0, 15.0]
   readings = List.filled_by(5, at => Reading { time: hour(2400 * at), value: values[at] })
-  analysis = analyze(readings, 72h, Options { ..ten_years, thresholds: [0.0], min_episodes: 3 })
-  expect "{analysis.level(50.0, confidence: 0.1)}".starts_with(
+  analyze(readings, 72h, Options { ..ten_years, thresholds: [0.0], min_episodes: 3 })
+}
+
+test "an interval takes in the plausible tails around a lesser summit of the likelihood" {
+  expect "{five_peaks().level(50.0, confidence: 0.1)}".starts_with(
     "50-year level: 14.400 (10% interval 14.365 to 15.809)"
   )
 }
@@ -543,4 +546,93 @@ test "peaks that are only coarse once restated get the warning" {
   level = analyze(with_growth(rounded_record(), 0.03), 72h, options).level(10.0)
   expect level.warnings.has(:coarse_readings)
   expect not grown_analysis().level(10.0).warnings.has(:coarse_readings)
+}
+
+// A chance and its ends, as percentages.
+fn percents(chance: Chance) -> List<Text> {
+  [chance.value, chance.interval.low, chance.interval.high].map(
+    share => (100.0 * share).to_fixed(2)
+  )
+}
+
+test "a capacity gets its chance of being passed as the load grows" {
+  analysis = grown_analysis()
+  chance = analysis.chance_of_passing(174.0, 10)
+  expect "{chance}" == "10-year chance of passing 174: 9.9363% (95% interval 1.8348% to 41.900%)"
+  expect chance.value.to_fixed(6) == "0.099363"
+  expect percents(analysis.chance_of_passing(175.0, 11)) == ["43.83", "24.08", "72.67"]
+
+  wider = analysis.chance_of_passing(174.0, 10, confidence: 0.99).interval
+  expect wider.low < chance.interval.low and chance.interval.high < wider.high
+}
+
+test "a chance of exactly zero warns that the load may still get there" {
+  chance = grown_analysis().chance_of_passing(175.0, 9)
+  expect chance.value == 0.0 and chance.interval.low == 0.0 and percents(chance)[2] == "10.46"
+  expect chance.warnings == [:far_beyond_record, :never_reached]
+  expect "{chance}".starts_with("9-year chance of passing 175: 0% (95% interval 0% to 10.4")
+  expect "{chance}".ends_with("; warning: the fitted tail never reaches it, but the load may")
+}
+
+test "a capacity that falls under the threshold is refused, with the year and the lowest" {
+  analysis = grown_analysis()
+  expect analysis.chance_of_passing(140.0, 7).value > 0.9999
+  expect analysis.chance_of_passing(113.0, 10, future_growth: -0.02) succeeds
+
+  (capacity, future_growth, first_year, lowest): (F64, F64?, Int, Text) =
+    each((140.0, none, 8, "149.90"), (112.0, -0.02, 1, "112.07"))
+  _ = analysis.chance_of_passing(capacity, 10, 0.95, future_growth) catch problem {
+    expect problem is :under_threshold(low)
+      and low.year == first_year
+      and low.lowest.to_fixed(2) == lowest
+    expect "{problem}"
+      == "that capacity is under the threshold in year {first_year}, where the tail says nothing: "
+        + "the lowest that may be asked about is {lowest}"
+    return
+  }
+
+  panic("the capacity got a figure")
+}
+
+fn heavy_analysis() -> Analysis {
+  analyze(heavy_record(), 72h, Options { thresholds: [110.0] })
+}
+
+test "a heavy tail's chances rise with future growth, and carry a level's warnings" {
+  analysis = heavy_analysis()
+  steady = analysis.chance_of_passing(500.0, 5)
+  growing = analysis.chance_of_passing(500.0, 5, future_growth: 0.1)
+  expect percents(steady) == ["32.34", "7.17", "72.91"]
+  expect (100.0 * steady.interval.low).to_fixed(3) == "7.170"
+  expect percents(growing) == ["53.00", "19.12", "86.87"]
+  expect steady.warnings == [:unconfirmed_threshold] and growing.warnings == steady.warnings
+
+  long = analysis.chance_of_passing(500.0, 41)
+  expect percents(long)[0] == "95.94"
+  expect long.warnings == [:far_beyond_record, :unconfirmed_threshold]
+}
+
+test "a chance is far beyond the record once the horizon is, or every year's return period" {
+  analysis = ideal_decade(0.0, 200)
+  common = analysis.level(5.0).value
+  expect analysis.chance_of_passing(common, 40).warnings.is_empty()
+  expect analysis.chance_of_passing(common, 41).warnings == [:far_beyond_record]
+
+  // The worst year is the last or the first, and has a factor of 1.331 or 0.9.
+  (future_growth, factor) = each((0.0, 1.0), (0.21, 1.331), (-0.19, 0.9))
+  (years, is_far) = each((39.99, false), (40.01, true))
+  chance = analysis.chance_of_passing(factor * analysis.level(years).value, 2, 0.95, future_growth)
+  expect chance.warnings.has(:far_beyond_record) == is_far
+}
+
+test "an invalid question about a capacity is refused" {
+  analysis = five_peaks()
+  expect analysis.chance_of_passing(5.0, each(0, 101, -1)) fails :invalid_horizon
+  expect analysis.chance_of_passing(F64.nan(), 1) fails :invalid_capacity
+  expect analysis.chance_of_passing(-5.0, 1, each(0.0, 1.0, F64.nan())) fails :invalid_confidence
+  expect analysis.chance_of_passing(
+    5.0,
+    1,
+    future_growth: each(3.0, -0.6, F64.nan()),
+  ) fails :invalid_growth
 }

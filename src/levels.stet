@@ -12,7 +12,13 @@ pub data Level {
   warnings: List<Warning>,
 }
 
-pub type Warning = far_beyond_record | unconfirmed_threshold | abrupt_ceiling | coarse_readings
+// Only a chance has `never_reached`.
+pub type Warning =
+  | far_beyond_record
+  | unconfirmed_threshold
+  | abrupt_ceiling
+  | coarse_readings
+  | never_reached
 
 pub Warning is Shown {
   fn text(self) -> Text {
@@ -21,17 +27,30 @@ pub Warning is Shown {
       :unconfirmed_threshold => "the shape wasn't seen to stay steady above the threshold"
       :abrupt_ceiling => "the peaks stop abruptly, as if capped, so the interval is unreliable"
       :coarse_readings => "the readings are coarsely rounded, so the level may be too low"
+      :never_reached => "the fitted tail never reaches it, but the load may"
     }
   }
 }
 
 pub Level is Shown {
   fn text(self) -> Text {
-    percent = (@confidence * 100.0).round_to(10)
-    figures = figures_to_tell_apart([@interval.low, @value, @interval.high])
-    range = "{number_text(@interval.low, figures)} to {number_text(@interval.high, figures)}"
-    var line = "{@years}-year level: {number_text(@value, figures)} ({percent}% interval {range})"
-    for warning in @warnings { line.add("; warning: {warning}") }
-    line
+    "{@years}-year level: {estimate_text(@value, @interval, @confidence, @warnings)}"
   }
+}
+
+// An estimate, followed by its interval and its warnings. `unit` follows each of the three numbers.
+pub fn estimate_text(
+  value: F64,
+  interval: Interval,
+  confidence: F64,
+  warnings: [Warning],
+  unit: Str = "",
+) -> Text {
+  percent = (confidence * 100.0).round_to(10)
+  numbers = [interval.low, value, interval.high]
+  figures = figures_to_tell_apart(numbers)
+  texts = numbers.map(number => number_text(number, figures) + unit)
+  var line = "{texts[1]} ({percent}% interval {texts[0]} to {texts[2]})"
+  for warning in warnings { line.add("; warning: {warning}") }
+  line
 }

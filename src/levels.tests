@@ -15,6 +15,7 @@ test "a level's text gives its own confidence, and every one of its warnings" {
     "warning: the shape wasn't seen to stay steady above the threshold",
     "warning: the peaks stop abruptly, as if capped, so the interval is unreliable",
     "warning: the readings are coarsely rounded, so the level may be too low",
+    "warning: the fitted tail never reaches it, but the load may",
   ]
 }
 
