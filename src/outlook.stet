@@ -9,12 +9,15 @@ import ./tail { Tail }
 // capacity that may be asked about over the whole horizon.
 pub data TooLow { year: Int, lowest: F64 }
 
+// `too_likely` holds the highest chance that may be asked for.
 pub type PlanProblem =
   | invalid_horizon
   | invalid_growth
   | invalid_confidence
   | invalid_capacity
+  | invalid_chance
   | under_threshold(TooLow)
+  | too_likely(F64)
 
 pub PlanProblem is Shown {
   fn text(self) -> Text {
@@ -23,6 +26,10 @@ pub PlanProblem is Shown {
       :invalid_growth => "future_growth has to be from -0.5 to 1"
       :invalid_confidence => "confidence has to be above 0 and below 1"
       :invalid_capacity => "capacity has to be a number"
+      :invalid_chance => "chance has to be above 0 and below 1"
+      :too_likely(highest) =>
+        "the capacity for that chance would be under the threshold, where the tail says nothing: "
+          + "the highest chance that may be asked for is {number_text(highest)}"
       :under_threshold(low) =>
         "that capacity is under the threshold in year {low.year}, where the tail says nothing: "
           + "the lowest that may be asked about is {number_text(low.lowest)}"
@@ -50,6 +57,31 @@ pub fn Outlook.chance(self, capacity: F64) -> F64 fails PlanProblem {
   }
 
   @bare_chance(capacity)
+}
+
+// The lowest capacity whose chance is at most this, or infinity if it's too large for a float.
+//
+// Like `Tail.bare_level`, this bisects, so that not even rounding can put two answers out of order.
+pub fn Outlook.capacity(self, chance: F64) -> F64 fails PlanProblem {
+  if not (0.0 < chance < 1.0) { fail :invalid_chance }
+  lowest = @lowest_capacity()
+  highest = @bare_chance(lowest)
+  if chance > highest { fail :too_likely(highest) }
+  F64.from_ordered_bits(@bisect(chance, lowest.ordered_bits(), F64.infinity().ordered_bits()))
+}
+
+// Searches the floats from `low` to `high`, each of which is given by its `ordered_bits`.
+fn Outlook.bisect(self, chance: F64, low: u64, high: u64) -> u64 {
+  require low <= high
+  decreases high - low
+
+  if low == high { return low }
+  middle = low + (high - low) / 2
+  if @bare_chance(F64.from_ordered_bits(middle)) <= chance {
+    @bisect(chance, low, middle)
+  } else {
+    @bisect(chance, middle + 1, high)
+  }
 }
 
 fn Outlook.bare_chance(self, capacity: F64) -> F64 {

@@ -71,3 +71,33 @@ test "a higher capacity or a shorter horizon never has a higher chance" (
     least = min(least, chance)
   }
 }
+
+test "the highest chance gets the lowest capacity, and a higher one is refused" {
+  outlook = Outlook(heavy, 2, each(-0.19, 0.0, 0.21))
+  lowest = outlook.lowest_capacity()
+  highest = outlook.chance(lowest)
+  expect outlook.capacity(highest).is_near(lowest, 1e-12)
+  expect outlook.capacity(highest.nextafter(1.0)) fails :too_likely(given) and given == highest
+}
+
+test "a capacity that's too large for a float is infinite" {
+  expect Outlook(Tail { ..heavy, shape: 2.0 }, 10, 0.03).capacity(1e-200) == F64.infinity()
+}
+
+test "a capacity keeps to its chance, is the lowest that does, and rises as the chance falls" (
+  horizon: Horizon,
+  growth: Percent,
+  shape: Tenths,
+  is_negative: Bool,
+) {
+  threshold = if is_negative { -30.0 } else { 100.0 }
+  tail = Tail { ..heavy, threshold, shape: F64(shape) / 10.0 }
+  outlook = Outlook(tail, horizon, F64(growth) / 100.0)
+  var lower = outlook.lowest_capacity()
+  for chance in [0.6, 0.1, 0.1.nextafter(0.0), 1e-9, 5e-324] {
+    capacity = outlook.capacity(chance)
+    expect capacity >= lower and outlook.chance(capacity) <= chance
+    expect outlook.chance(capacity.nextafter(-F64.infinity())) > chance
+    lower = capacity
+  }
+}
