@@ -27,6 +27,7 @@ pub type Warning = levels.Warning
 pub type LevelProblem = tail.LevelProblem
 pub type CapacityProblem = tail.CapacityProblem
 pub type Chance = plans.Chance
+pub type Capacity = plans.Capacity
 pub type PlanProblem = outlook.PlanProblem
 pub type TooLow = outlook.TooLow
 
@@ -335,6 +336,22 @@ pub fn Analysis.chance_of_passing(
   if value == 0.0 { warnings.push(:never_reached) }
   interval = @fit.chance_interval(ahead, capacity, confidence)
   Chance { capacity, horizon, value, confidence, interval, warnings }
+}
+
+// Returns the lowest capacity that has at most this chance of being passed within `horizon` years
+// of the latest reading, and an interval around it. The load grows as for `chance_of_passing`.
+pub fn Analysis.capacity_for(
+  self,
+  chance: F64,
+  horizon: Int,
+  confidence: F64 = 0.95,
+  future_growth: F64? = none,
+) -> Capacity fails PlanProblem {
+  ahead = Outlook(@fit.tail, horizon, future_growth else @growth)
+  if not (0.0 < confidence < 1.0) { fail :invalid_confidence }
+  value = ahead.capacity(chance)
+  interval = @fit.capacity_interval(ahead, chance, confidence)
+  Capacity { chance, horizon, value, confidence, interval, warnings: @plan_warnings(ahead, value) }
 }
 
 fn Analysis.plan_warnings(self, ahead: Outlook, capacity: F64) -> List<Warning> {

@@ -636,3 +636,79 @@ test "an invalid question about a capacity is refused" {
     future_growth: each(3.0, -0.6, F64.nan()),
   ) fails :invalid_growth
 }
+
+test "a chance gets its capacity as the load grows, shrinks or stays" {
+  analysis = grown_analysis()
+  capacity = analysis.capacity_for(0.1, 10)
+  expect "{capacity}" == "10-year capacity for a 10% chance: 173.99 (95% interval 172.02 to 180.41)"
+  expect 0.1 - 1e-12 < analysis.chance_of_passing(capacity.value, 10).value <= 0.1
+  expect "{analysis.capacity_for(0.1, 10, future_growth: -0.02)}"
+    == "10-year capacity for a 10% chance: 130.07 (95% interval 128.61 to 135.30)"
+  expect "{analysis.capacity_for(0.1, 10, future_growth: 0.0)}"
+    == "10-year capacity for a 10% chance: 133.21 (95% interval 131.64 to 141.10); "
+      + "warning: far beyond the record's length"
+}
+
+test "with no growth, the capacity for a chance of 1 - 1/e over 50 years is the 50-year level" {
+  analysis = heavy_analysis()
+  capacity = analysis.capacity_for(1.0 - (-1.0).exp(), 50)
+  figures = ": 898.39 (95% interval 462.46 to 2868.4); "
+  expect "{capacity}".contains(figures) and "{analysis.level(50.0)}".contains(figures)
+  expect capacity.warnings == [:far_beyond_record, :unconfirmed_threshold]
+}
+
+test "a capacity's interval takes in a lesser summit too, at the caller's confidence" {
+  capacity = five_peaks().capacity_for(-(-0.02).expm1(), 1, confidence: 0.1)
+  expect "{capacity}".contains(": 14.400 (10% interval 14.365 to 15.809)")
+}
+
+test "a chance above that of the lowest capacity is refused, with that chance" {
+  analysis = five_peaks()
+  capacity = analysis.capacity_for(0.39, 1)
+  expect capacity.value.to_fixed(4) == "0.1711" and capacity.interval.low < 0.0
+  _ = analysis.capacity_for(0.5, 1) catch problem {
+    expect problem is :too_likely(highest) and highest.to_fixed(5) == "0.39347"
+    expect "{problem}".ends_with("the highest chance that may be asked for is 0.39347")
+    return
+  }
+
+  panic("the chance got a capacity")
+}
+
+test "an invalid question about a chance is refused" {
+  analysis = five_peaks()
+  expect analysis.capacity_for(0.1, each(0, 101)) fails :invalid_horizon
+  expect analysis.capacity_for(each(0.0, 1.0, F64.nan()), 1) fails :invalid_chance
+  expect analysis.capacity_for(0.5, 1, each(0.0, 1.0, F64.nan())) fails :invalid_confidence
+  expect analysis.capacity_for(
+    0.1,
+    1,
+    future_growth: each(3.0, -0.6, F64.nan()),
+  ) fails :invalid_growth
+}
+
+test "a problem with an invalid number names it" {
+  (problem, name): (PlanProblem, Text) = each(
+    (:invalid_horizon, "horizon"),
+    (:invalid_growth, "future_growth"),
+    (:invalid_confidence, "confidence"),
+    (:invalid_capacity, "capacity"),
+    (:invalid_chance, "chance"),
+  )
+
+  expect "{problem}".starts_with("{name} has to be ")
+}
+
+test "both answers carry the warnings of an abrupt ceiling and of coarse readings" {
+  (analysis, warning): (Analysis, Warning) = each(
+    (ideal_decade(-0.7, 200), :abrupt_ceiling),
+    (
+      analyze(rounded_record(), 72h, Options { growth: 0.001, thresholds: [0.5] }),
+      :coarse_readings,
+    ),
+  )
+
+  capacity = analysis.capacity_for(0.5, 1)
+  expect capacity.warnings.has(warning) and capacity.warnings == analysis.level(1.0).warnings
+  expect analysis.chance_of_passing(capacity.value, 1).warnings == capacity.warnings
+}

@@ -105,7 +105,7 @@ pub fn Fit.level_interval(self, years: F64, confidence: F64) -> Interval fails L
 pub fn Fit.chance_interval(self, outlook: Outlook, capacity: F64, confidence: F64) -> Interval
     fails PlanProblem {
   chance = outlook.chance(capacity)
-  logs = @interval((-(-chance).log1p()).ln(), confidence, (family, budget, side) => {
+  logs = @interval(log_count_for(chance), confidence, (family, budget, side) => {
     log_count = @furthest_log_count(outlook, capacity, family, budget, side)
 
     // Many families may have no chance at all, and a search would stall where they're level. So
@@ -118,6 +118,20 @@ pub fn Fit.chance_interval(self, outlook: Outlook, capacity: F64, confidence: F6
     high: max(chance, chance_of_any(logs.high.exp())),
   }
 }
+
+// The range of the capacity for a chance, over the same tails as a level's interval.
+pub fn Fit.capacity_interval(self, outlook: Outlook, chance: F64, confidence: F64) -> Interval
+    fails PlanProblem {
+  allowed = log_count_for(chance)
+  @interval(outlook.capacity(chance), confidence, (family, budget, side) => {
+    search.lowest_where(capacity => {
+      @furthest_log_count(outlook, capacity, family, budget, side) <= allowed
+    })
+  })
+}
+
+// The log of how many episodes are expected, if this is the chance of at least one.
+fn log_count_for(chance: F64) -> F64 { (-(-chance).log1p()).ln() }
 
 // The log of the most or fewest episodes that a family's plausible tails expect to pass a capacity
 // within the horizon.

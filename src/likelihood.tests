@@ -299,3 +299,62 @@ test "a chance that the peaks can't bound may be anything" {
   expect found.chance_interval(Outlook(found.tail, 1, 0.0), 20.0, 1.0 - 1e-15)
     == Interval { low: 0.0, high: 1.0 }
 }
+
+test "at each end of a capacity's interval, its chance is at that end of its own" {
+  found = fitted(random_excesses(each(-0.4, 0.6), 40, 1))
+  outlook = Outlook(found.tail, 5, each(-0.1, 0.05))
+  interval = found.capacity_interval(outlook, 0.3, 0.95)
+  expect interval.low < outlook.capacity(0.3) < interval.high
+  expect found.chance_interval(outlook, interval.low, 0.95).low.is_near(0.3, 1e-6)
+  expect found.chance_interval(outlook, interval.high, 0.95).high.is_near(0.3, 1e-6)
+}
+
+test "with no growth, a capacity's interval is a level's, in units of any size" {
+  (threshold, unit, shape, count, chance) = each(
+    (0.0, 1.0, -1.0, 30, 0.01),
+    (0.0, 1.0, 0.0, 3, 0.2),
+    (50.0, 1.0, 0.3, 10, 0.86),  // This lower end is under the threshold.
+    (0.0, 1e-200, 2.0, 500, 1e-200),
+    (-1.5e308, 1e300, 1.0, 200, 1e-7),
+    (0.0, 1.0, 3.0, 100, 1e-300),
+  )
+
+  peaks = ideal_excesses(shape, count).map(excess => threshold + unit * excess)
+  found = fit(peaks, threshold, 10.0) else panic("the sample has a fit")
+  level = found.level_interval(2.0 / -(-chance).log1p(), 0.95)
+  capacity = found.capacity_interval(Outlook(found.tail, 2, 0.0), chance, 0.95)
+  for (end, expected) in [(capacity.low, level.low), (capacity.high, level.high)] {
+    expect end == expected or (end / expected).is_near(1.0, 1e-7)
+  }
+}
+
+test "no plausible tail on a grid has a chance or a capacity outside the intervals" {
+  set_time_limit(120s)
+  count = each(3, 8, 30)
+  found = fitted(random_excesses(each(-1.0, 0.0, 1.0), count, 7))
+  excesses = found.excesses.map(excess => excess * found.unit)
+  growth = each(-0.3, 0.2)
+  outlook = Outlook(found.tail, 4, growth)
+  capacity = outlook.capacity(0.05)
+  chances = found.chance_interval(outlook, capacity, 0.95)
+  capacities = found.capacity_interval(outlook, 0.05, 0.95)
+  least = plain_likelihood(excesses, found.tail.scale, found.tail.shape) - 1.92
+  var plausible = 0
+  for row in 0..50 {
+    for column in 0..50 {
+      shape = F64(row) / 12.5 - 0.999
+      scale = found.tail.scale * (F64(column - 30) / 12.5).exp()
+      likelihood = plain_likelihood(excesses, scale, shape)
+      for times in [0.4, 0.7, 0.9, 1.0, 1.1, 1.4, 2.0] {
+        if likelihood + F64(count) * (times.ln() + 1.0 - times) < least { continue }
+        plausible += 1
+        tail = Tail { threshold: 0.0, scale, shape, episodes_per_year: times * F64(count) / 10.0 }
+        expect chances.has(-(-plain_count(tail, capacity, 4, growth)).expm1())
+        expect plain_count(tail, capacities.low, 4, growth) >= -(0.95.ln())
+        expect plain_count(tail, capacities.high, 4, growth) <= -(0.95.ln())
+      }
+    }
+  }
+
+  expect plausible > 0
+}

@@ -21,3 +21,30 @@ pub Chance is Shown {
     "{@horizon}-year chance of passing {@capacity}: {estimate}"
   }
 }
+
+// `value` is the lowest capacity that has at most this `chance` of being passed within `horizon`
+// years. Its text includes its warnings.
+pub data Capacity {
+  chance: F64,
+  horizon: Int,
+  value: F64,
+  confidence: F64,
+  interval: Interval,
+  warnings: List<Warning>,
+}
+
+pub Capacity is Shown {
+  fn text(self) -> Text {
+    estimate = estimate_text(@value, @interval, @confidence, @warnings)
+    "{@horizon}-year capacity for a {as_percent(@chance)}% chance: {estimate}"
+  }
+}
+
+// Rounding hides the float error in 1 - 0.9, but mustn't lose a tiny chance or make one certain.
+fn as_percent(chance: F64) -> F64 {
+  // Moving the decimal point adds no error of its own, as multiplying would.
+  (digits, exponent) = chance.decimal_digits() else return chance
+  percent = F64.from_decimal(digits, exponent + 2)
+  rounded = percent.round_to(10)
+  if rounded < 100.0 and rounded.is_near(percent, 1e-6 * percent) { rounded } else { percent }
+}

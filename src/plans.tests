@@ -13,3 +13,19 @@ test "a chance reads as percentages, with enough figures to tell it from its end
     "warning: the readings are coarsely rounded, so the level may be too low",
   ]
 }
+
+test "the chance that was asked for reads without float error, and never as 0% or 100%" {
+  (chance, expected) = each(
+    (0.07, "7"),
+    (1.0 - 0.9, "10"),
+    (1.0 / 3.0, "33.3333333333"),
+    (1.5e-12, "1.5e-10"),
+    (1e-20, "1e-18"),
+    (1.0 - 1e-14, "99.999999999999"),
+  )
+
+  interval = Interval { low: 1.0, high: 3.0 }
+  capacity = Capacity { chance, horizon: 3, value: 2.0, confidence: 0.9, interval, warnings: [] }
+  expect "{capacity}"
+    == "3-year capacity for a {expected}% chance: 2.0000 (90% interval 1.0000 to 3.0000)"
+}
