@@ -2,7 +2,9 @@
 
 import random
 import ../extremes { Analysis, Options, Problem, Reading, analyze, year }
-import ../src/samples { daily, hour, hourly, metered, pareto_excess, random_excesses, tenths }
+import ../src/samples {
+  daily, hour, hourly, metered, pareto_excess, random_excesses, tenths, with_growth,
+}
 
 // Ten years of peaks that arrive at random, 12 times a year on average.
 fn random_decade(shape: F64, seed: u64) -> List<Reading> {
@@ -163,8 +165,17 @@ fn check_levels(analysis: Analysis) {
   }
 }
 
-fn check_refused_or_sound(readings: [Reading], quiet_gap: Duration) {
-  analysis = analyze(readings, quiet_gap, Options { min_episodes: 3 }) catch problem {
+// These records are short, so their episodes are too common for 10% to be refused.
+fn check_plans(analysis: Analysis) {
+  capacity = analysis.capacity_for(0.1, 2)
+  expect capacity.interval.has(capacity.value)
+  chance = analysis.chance_of_passing(capacity.value, 2)
+  expect 0.0 <= chance.interval.low <= chance.value <= chance.interval.high <= 1.0
+  expect chance.value <= 0.1
+}
+
+fn check_refused_or_sound(readings: [Reading], quiet_gap: Duration, growth: F64 = 0.0) {
+  analysis = analyze(readings, quiet_gap, Options { min_episodes: 3, growth }) catch problem {
     expect problem is :no_usable_threshold(_) | :reading_not_finite(_)
     return
   }
@@ -173,17 +184,28 @@ fn check_refused_or_sound(readings: [Reading], quiet_gap: Duration) {
   expect tail.scale > 0.0 and tail.scale.is_finite() and tail.shape >= -1.0 - 1e-12
   expect "{analysis.evidence}".count("chosen") == 1
   check_levels(analysis)
+  check_plans(analysis)
 }
 
 test "any readings at all are either refused or give a sound answer" (
   pairs: List<(u8, F64)>,
   gap_minutes: u8,
 ) {
+  set_time_limit(120s)
   readings = pairs.map(((at, value)) => Reading { time: hour(Int(at)), value })
   check_refused_or_sound(readings, 1m * Int(gap_minutes))
 }
 
+type Percent = Int where -50 <= it <= 100
+
+test "so are any readings with any growth" (pairs: List<(u8, F64)>, growth: Percent) {
+  set_time_limit(120s)
+  readings = pairs.map(((at, value)) => Reading { time: hour(100 * Int(at)), value })
+  check_refused_or_sound(readings, 0s, F64(growth) / 100.0)
+}
+
 test "so are readings at the limits of floats" {
+  set_time_limit(120s)
   values = [
     -F64.max_value(),
     -1e300,
@@ -198,7 +220,11 @@ test "so are readings at the limits of floats" {
   ]
   var rng = random.new(u64(each(0..400)))
   pool = rng.sample(values, 3)
-  check_refused_or_sound(hourly(List.filled_by(8, _ => pool[rng.below(3)])), 0s)
+  check_refused_or_sound(
+    hourly(List.filled_by(8, _ => pool[rng.below(3)])),
+    0s,
+    each(0.0, -0.5, 1.0),
+  )
 }
 
 test "the ends of an interval rise with rarity too" {
@@ -311,4 +337,41 @@ test "coarse rounding gets its warning however near a stray reading is to a step
   loads = metered(rounded, each(1e4, 1e7)) + [stray]
   level = analyze(daily(loads), 0s, Options { thresholds: [0.3] }).level(10.0)
   expect level.warnings.has(:coarse_readings)
+}
+
+// Ten years of peaks above 100 at today's load, read while the load grew by 3% a year.
+fn grown_decade(seed: u64) -> Analysis {
+  today = random_decade(0.0, seed)
+    .map(reading => Reading { ..reading, value: 100.0 + 10.0 * reading.value })
+  readings = with_growth(today + [Reading { time: hour(87660), value: 0.0 }], 0.03)
+  analyze(readings, 0s, Options { growth: 0.03, thresholds: [100.0], record_length: year * 10 })
+}
+
+// The share of 1,000 made-up decades after that one in which the load passes a capacity. Here it
+// grows smoothly, and not a year at a time.
+fn share_passing(capacity: F64) -> F64 {
+  var passed = 0
+  for seed in 0..1000 {
+    if random_decade(0.0, u64(1000 + seed)).any(reading => {
+      years = (reading.time - hour(0)).float_seconds() / year.float_seconds()
+      (100.0 + 10.0 * reading.value) * 1.03.pow(years) > capacity
+    }) {
+      passed += 1
+    }
+  }
+
+  F64(passed) / 1000.0
+}
+
+test "about 95 in 100 intervals hold the true chance that a growing load passes a capacity" {
+  set_time_limit(120s)
+  truth = share_passing(210.0)
+  expect truth.is_near(0.083, 0.026)  // By the formula, give or take three standard deviations.
+  var held = 0
+  for seed in 0..200 {
+    if grown_decade(u64(seed)).chance_of_passing(210.0, 10).interval.has(truth) { held += 1 }
+  }
+
+  // This is 190, give or take three standard deviations.
+  expect 181 <= held <= 199
 }
