@@ -113,7 +113,7 @@ pub fn Analysis.tail(self) -> Tail { @fit.tail }
 pub fn analyze(readings: [Reading], quiet_gap: Duration, options: Options = Options {}) -> Analysis
     fails Problem {
   spec restated = restate(readings, options.growth)
-  spec length = length_of(readings, options)
+  spec length = length_of(restated, options)
   spec idle = idle_of(restated)
 
   claim if succeeds { result.growth == options.growth }
@@ -187,11 +187,13 @@ pub fn analyze(readings: [Reading], quiet_gap: Duration, options: Options = Opti
   least = in_order.min_by(reading => reading.value) else fail :no_usable_threshold([])
   least_read = in_order.min_by(reading => reading.as_read) else panic("there's a reading")
   lowest = Idle { restated: least.value, as_read: least_read.as_read }
+  prove identical(lowest, idle)
 
   in_order.sort_by_int(reading => reading.time.micros())
   span = in_order[in_order.size - 1].time - in_order[0].time
   record_length = options.record_length else span
   record_years = in_years(record_length)
+  prove record_length == length
 
   trials = thresholds_to_try(in_order, quiet_gap, options).map(threshold => {
     try_threshold(in_order, threshold, quiet_gap, record_length, lowest, options.min_episodes)
@@ -209,6 +211,7 @@ pub fn analyze(readings: [Reading], quiet_gap: Duration, options: Options = Opti
   chosen = trials[weighed.chosen].threshold
   found = episodes.above(in_order, chosen, quiet_gap)
   proof episodes.order_is_ignored(found, in_order, restated, chosen, quiet_gap)
+  proof episodes.peaks_are_finite(found, restated, chosen, quiet_gap)
   fit = fit_peaks(found, chosen, record_years) else panic("the chosen threshold was fitted before")
   Analysis { episodes: found, evidence: weighed, record_years, growth: options.growth, fit }
 }
@@ -225,7 +228,7 @@ spec fn is_valid(readings: [Restated], quiet_gap: Duration, options: Options) ->
 }
 
 // The record's length is the caller's, or else the time from the earliest reading to the latest.
-spec fn length_of(readings: [Reading], options: Options) -> Duration {
+spec fn length_of(readings: [Restated], options: Options) -> Duration {
   opaque
   if options.record_length is some(given) { return given }
   earliest = readings.min_by(reading => reading.time) else return 0s
@@ -329,7 +332,29 @@ pub fn Analysis.chance_of_passing(
   confidence: F64 = 0.95,
   future_growth: F64? = none,
 ) -> Chance fails PlanProblem {
-  ahead = Outlook(@fit.tail, horizon, future_growth else @growth)
+  claim succeeds
+    == (is_valid_plan(horizon, confidence, future_growth else @growth)
+      and not capacity.is_nan()
+      and @outlook(horizon, future_growth).is_covered(capacity, horizon))
+  claim if fails :under_threshold(low) {
+    @outlook(horizon, future_growth).is_true_of(low, capacity)
+  }
+
+  claim if succeeds {
+    identical(result.value, @outlook(horizon, future_growth).chance(capacity))
+  }
+
+  claim if succeeds {
+    not (result.value < result.interval.low or result.value > result.interval.high)
+  }
+
+  claim if succeeds {
+    @are_warnings_due(result.warnings, @is_plan_far(@outlook(horizon, future_growth), capacity))
+  }
+
+  claim if succeeds { result.warnings.has(:never_reached) == (result.value == 0.0) }
+
+  ahead = @outlook(horizon, future_growth)
   if not (0.0 < confidence < 1.0) { fail :invalid_confidence }
   value = ahead.chance(capacity)
   var warnings = @plan_warnings(ahead, capacity)
@@ -347,14 +372,50 @@ pub fn Analysis.capacity_for(
   confidence: F64 = 0.95,
   future_growth: F64? = none,
 ) -> Capacity fails PlanProblem {
-  ahead = Outlook(@fit.tail, horizon, future_growth else @growth)
+  claim succeeds
+    == (is_valid_plan(horizon, confidence, future_growth else @growth)
+      and (@outlook(horizon, future_growth).capacity(chance) succeeds))
+  claim if succeeds {
+    identical(result.value, @outlook(horizon, future_growth).capacity(chance))
+  }
+
+  // This capacity may always be asked about in turn.
+  claim if succeeds {
+    not result.value.is_nan() and @outlook(horizon, future_growth).is_covered(result.value, horizon)
+  }
+
+  claim if succeeds { result.interval.low <= result.value <= result.interval.high }
+  claim if succeeds {
+    @are_warnings_due(result.warnings, @is_plan_far(@outlook(horizon, future_growth), result.value))
+  }
+
+  claim if succeeds { not result.warnings.has(:never_reached) }
+
+  ahead = @outlook(horizon, future_growth)
   if not (0.0 < confidence < 1.0) { fail :invalid_confidence }
   value = ahead.capacity(chance)
   interval = @fit.capacity_interval(ahead, chance, confidence)
   Capacity { chance, horizon, value, confidence, interval, warnings: @plan_warnings(ahead, value) }
 }
 
+fn Analysis.outlook(self, horizon: Int, future_growth: F64?) -> Outlook fails PlanProblem {
+  Outlook(@fit.tail, horizon, future_growth else @growth)
+}
+
+spec fn is_valid_plan(horizon: Int, confidence: F64, future_growth: F64) -> Bool {
+  1 <= horizon <= 100 and 0.0 < confidence < 1.0 and -0.5 <= future_growth <= 1.0
+}
+
+// The horizon is over four record lengths, or else the capacity's return period is, in every year.
+spec fn Analysis.is_plan_far(self, ahead: Outlook, capacity: F64) -> Bool {
+  F64(ahead.factors.size) > 4.0 * @record_years or every factor in ahead.factors {
+    @tail().years_between(capacity / factor) > 4.0 * @record_years
+  }
+}
+
 fn Analysis.plan_warnings(self, ahead: Outlook, capacity: F64) -> List<Warning> {
+  proved require ahead.is_covered(capacity, ahead.factors.size)
+
   @warnings(
     @is_far_beyond(F64(ahead.factors.size))
       or ahead.return_periods(capacity).all(years => @is_far_beyond(years))
@@ -374,7 +435,7 @@ fn Analysis.warnings(self, is_far_beyond: Bool) -> List<Warning> {
   peaks = @episodes.map(episode => episode.peak.value)
   as_read = @episodes.map(episode => episode.peak_as_read)
   if has_coarse_steps(peaks, @fit.tail.scale)
-      or (as_read != peaks and has_coarse_steps(as_read, @fit.tail.scale)) {
+      or (not episodes.are_as_read(@episodes) and has_coarse_steps(as_read, @fit.tail.scale)) {
     warnings.push(:coarse_readings)
   }
 
@@ -462,6 +523,41 @@ pub proof fn rarer_is_never_lower(
   }
 
   tail.rarer_is_never_lower(analysis.fit.tail, commoner, rarer)
+}
+
+pub proof fn a_capacity_keeps_to_its_chance(
+  analysis: Analysis,
+  chance: F64,
+  horizon: Int,
+  confidences: (F64, F64),
+  future_growth: F64?,
+) {
+  claim if analysis.capacity_for(chance, horizon, confidences.0, future_growth) returns capacity
+      and analysis.chance_of_passing(
+        capacity.value, horizon, confidences.1, future_growth,
+      ) returns said {
+    said.value <= chance
+  }
+}
+
+pub proof fn a_smaller_chance_is_never_lower(
+  analysis: Analysis,
+  smaller: F64,
+  larger: F64,
+  horizon: Int,
+  confidences: (F64, F64),
+  future_growth: F64?,
+) {
+  require smaller <= larger
+
+  claim if analysis.capacity_for(smaller, horizon, confidences.0, future_growth) returns safer
+      and analysis.capacity_for(larger, horizon, confidences.1, future_growth) returns riskier {
+    safer.value >= riskier.value
+  }
+
+  if analysis.outlook(horizon, future_growth) returns ahead {
+    outlook.smaller_chance_is_never_lower(ahead, smaller, larger)
+  }
 }
 
 pub proof fn periods_are_refused_alike(analysis: Analysis, years: F64, confidence: F64) {
@@ -554,11 +650,14 @@ fn try_threshold(
 
 // Whether too many peaks were idle as read, or nearly all were equal. Restating spreads those out.
 fn are_flat_as_read(found: [Episode], threshold: F64, idle: Idle) -> Bool {
-  // With nothing restated, the tests of the restated peaks cover these.
-  if idle.as_read == idle.restated
-      and found.all(episode => episode.peak_as_read == episode.peak.value) {
-    return false
+  claim if not result and ties.few_are_at(found.map(episode => episode.peak.value), idle.restated) {
+    few_are_idle(found, idle)
   }
+
+  if found.is_empty() { return false }
+
+  // With nothing restated, the tests of the restated peaks cover these.
+  if idle.as_read == idle.restated and episodes.are_as_read(found) { return false }
 
   as_read = found.map(episode => episode.peak_as_read)
   restated = found.map(episode => episode.peak.value)

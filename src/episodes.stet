@@ -75,6 +75,18 @@ pub fn run_together(episodes: [Episode], record_length: Duration) -> Bool {
   2 * filled > record_length.micros()
 }
 
+// Whether restating left every peak just as it was read.
+pub fn are_as_read(episodes: [Episode]) -> Bool {
+  claim if result {
+    identical(
+      episodes.map(episode => episode.peak_as_read),
+      episodes.map(episode => episode.peak.value),
+    )
+  }
+
+  episodes.all(episode => episode.peak_as_read.bits() == episode.peak.value.bits())
+}
+
 // These are the episodes above the threshold: each high reading is in exactly one, and only a quiet
 // gap separates two. The readings may be in any order.
 pub spec fn are_those_above(
@@ -155,4 +167,18 @@ pub proof fn order_is_ignored(
   require are_those_above(episodes, readings, threshold, quiet_gap)
 
   claim are_those_above(episodes, shuffled, threshold, quiet_gap)
+}
+
+pub proof fn peaks_are_finite(
+  episodes: [Episode],
+  readings: [Restated],
+  threshold: F64,
+  quiet_gap: Duration,
+) {
+  require are_those_above(episodes, readings, threshold, quiet_gap)
+  require every reading in readings { reading.as_read.is_finite() and reading.value.is_finite() }
+
+  claim every episode in episodes {
+    episode.peak.value.is_finite() and episode.peak_as_read.is_finite()
+  }
 }

@@ -104,6 +104,11 @@ pub fn Fit.level_interval(self, years: F64, confidence: F64) -> Interval fails L
 // The range of a capacity's chance, over the same tails as a level's interval.
 pub fn Fit.chance_interval(self, outlook: Outlook, capacity: F64, confidence: F64) -> Interval
     fails PlanProblem {
+  claim succeeds == (outlook.chance(capacity) succeeds)
+  claim if succeeds and not outlook.chance(capacity).is_nan() {
+    not (outlook.chance(capacity) < result.low) and not (outlook.chance(capacity) > result.high)
+  }
+
   chance = outlook.chance(capacity)
   logs = @interval(log_count_for(chance), confidence, (family, budget, side) => {
     log_count = @furthest_log_count(outlook, capacity, family, budget, side)
@@ -122,6 +127,9 @@ pub fn Fit.chance_interval(self, outlook: Outlook, capacity: F64, confidence: F6
 // The range of the capacity for a chance, over the same tails as a level's interval.
 pub fn Fit.capacity_interval(self, outlook: Outlook, chance: F64, confidence: F64) -> Interval
     fails PlanProblem {
+  claim succeeds == (outlook.capacity(chance) succeeds)
+  claim if succeeds { result.low <= outlook.capacity(chance) <= result.high }
+
   allowed = log_count_for(chance)
   @interval(outlook.capacity(chance), confidence, (family, budget, side) => {
     search.lowest_where(capacity => {

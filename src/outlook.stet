@@ -44,6 +44,18 @@ pub type Outlook { pub readonly tail: Tail, pub readonly factors: List<Factor> }
   where tail.threshold.is_finite()
 
 pub fn Outlook.new(tail: Tail, horizon: Int, growth: F64) -> Outlook fails PlanProblem {
+  claim succeeds == (1 <= horizon <= 100 and -0.5 <= growth <= 1.0)
+  claim if fails :invalid_horizon { not (1 <= horizon <= 100) }
+  claim if succeeds {
+    identical(result.tail, tail) and result.factors.size == horizon
+  }
+
+  claim if succeeds {
+    every at in 0..horizon {
+      identical(result.factors[at], (1.0 + growth).pow(F64(at) + 0.5))
+    }
+  }
+
   if not (1 <= horizon <= 100) { fail :invalid_horizon }
   if not is_valid_growth(growth) { fail :invalid_growth }
   Outlook { tail, factors: List.filled_by(horizon, at => (1.0 + growth).pow(F64(at) + 0.5)) }
@@ -51,6 +63,10 @@ pub fn Outlook.new(tail: Tail, horizon: Int, growth: F64) -> Outlook fails PlanP
 
 // The chance that the capacity is passed within the horizon.
 pub fn Outlook.chance(self, capacity: F64) -> F64 fails PlanProblem {
+  claim succeeds == (not capacity.is_nan() and @is_covered(capacity, @factors.size))
+  claim if succeeds { identical(result, @bare_chance(capacity)) }
+  claim if fails :under_threshold(low) { @is_true_of(low, capacity) }
+
   if capacity.is_nan() { fail :invalid_capacity }
   if @first_year_under(capacity) is some(year) {
     fail :under_threshold(TooLow { year, lowest: @lowest_capacity() })
@@ -59,15 +75,42 @@ pub fn Outlook.chance(self, capacity: F64) -> F64 fails PlanProblem {
   @bare_chance(capacity)
 }
 
+// At today's load, the capacity is at or above the threshold in each of the first `years`.
+pub spec fn Outlook.is_covered(self, capacity: F64, years: Int) -> Bool {
+  every at, factor in @factors {
+    if at < years { capacity / factor >= @tail.threshold }
+  }
+}
+
+// The refusal has the first year that's under the threshold, and the lowest capacity that never is.
+pub spec fn Outlook.is_true_of(self, low: TooLow, capacity: F64) -> Bool {
+  @is_covered(capacity, low.year - 1)
+    and not @is_covered(capacity, low.year)
+    and @is_covered(low.lowest, @factors.size)
+    and every lower: F64 {
+      if lower < low.lowest { not @is_covered(lower, @factors.size) }
+    }
+}
+
 // The lowest capacity whose chance is at most this, or infinity if it's too large for a float.
 //
 // Like `Tail.bare_level`, this bisects, so that not even rounding can put two answers out of order.
 pub fn Outlook.capacity(self, chance: F64) -> F64 fails PlanProblem {
+  claim succeeds == (0.0 < chance < 1.0 and not (chance > @chance(@lowest_capacity())))
+  claim if fails :too_likely(highest) { highest == @chance(@lowest_capacity()) }
+  claim if succeeds { not result.is_nan() and @is_covered(result, @factors.size) }
+  claim if succeeds { @chance(result) <= chance }
+
   if not (0.0 < chance < 1.0) { fail :invalid_chance }
   lowest = @lowest_capacity()
   highest = @bare_chance(lowest)
   if chance > highest { fail :too_likely(highest) }
-  F64.from_ordered_bits(@bisect(chance, lowest.ordered_bits(), F64.infinity().ordered_bits()))
+  found =
+    F64.from_ordered_bits(@bisect(chance, lowest.ordered_bits(), F64.infinity().ordered_bits()))
+  prove not found.is_nan()
+  proof more_is_covered_too(self, lowest, found)
+  prove @keeps_to(found, chance)
+  found
 }
 
 // Searches the floats from `low` to `high`, each of which is given by its `ordered_bits`.
@@ -75,16 +118,30 @@ fn Outlook.bisect(self, chance: F64, low: u64, high: u64) -> u64 {
   require low <= high
   decreases high - low
 
+  claim low <= result <= high
+  claim result == high or @keeps_to(F64.from_ordered_bits(result), chance)
+
   if low == high { return low }
   middle = low + (high - low) / 2
-  if @bare_chance(F64.from_ordered_bits(middle)) <= chance {
+  if @keeps_to(F64.from_ordered_bits(middle), chance) {
     @bisect(chance, low, middle)
   } else {
     @bisect(chance, middle + 1, high)
   }
 }
 
+fn Outlook.keeps_to(self, capacity: F64, chance: F64) -> Bool {
+  claim never panics
+
+  @first_year_under(capacity) is none and @bare_chance(capacity) <= chance
+}
+
 fn Outlook.bare_chance(self, capacity: F64) -> F64 {
+  proved require @is_covered(capacity, @factors.size)
+
+  claim never panics
+
+  if capacity == F64.infinity() { return 0.0 }
   chance_of_any(@return_periods(capacity).sum(years => 1.0 / years))
 }
 
@@ -93,15 +150,73 @@ pub fn chance_of_any(expected: F64) -> F64 { -(-expected).expm1() }
 
 // The capacity's return period in each year.
 pub fn Outlook.return_periods(self, capacity: F64) -> List<F64> {
+  proved require @is_covered(capacity, @factors.size)
+
+  claim never panics
+
   @factors.map(factor => @tail.years_between(capacity / factor))
 }
 
 fn Outlook.first_year_under(self, capacity: F64) -> Int? {
+  claim (result is none) == @is_covered(capacity, @factors.size)
+  claim if result is some(year) {
+    @is_covered(capacity, year - 1) and not @is_covered(capacity, year)
+  }
+
   1 + try @factors.find_where(factor => not (capacity / factor >= @tail.threshold))
 }
 
 // The threshold times the largest factor could round to a capacity that's refused, so this searches
 // for it. Adding zero turns -0 into 0.
-fn Outlook.lowest_capacity(self) -> F64 {
-  search.lowest_where(capacity => @first_year_under(capacity) is none) + 0.0
+pub fn Outlook.lowest_capacity(self) -> F64 {
+  claim not result.is_nan() and @is_covered(result, @factors.size)
+  claim every lower: F64 {
+    if lower < result { not @is_covered(lower, @factors.size) }
+  }
+
+  lowest = search.lowest_where(capacity => @first_year_under(capacity) is none)
+  prove every lower: F64 {
+    if lower < lowest { not @is_covered(lower, @factors.size) }
+  } by {
+    if lower < lowest {
+      more_is_covered_too(self, lower, F64.from_ordered_bits(lowest.ordered_bits() - 1))
+    }
+  }
+
+  lowest + 0.0
+}
+
+pub proof fn smaller_chance_is_never_lower(outlook: Outlook, smaller: F64, larger: F64) {
+  require smaller <= larger
+
+  claim if outlook.capacity(smaller) succeeds and outlook.capacity(larger) succeeds {
+    outlook.capacity(smaller) >= outlook.capacity(larger)
+  }
+
+  bisection_keeps_order(
+    outlook,
+    smaller,
+    larger,
+    outlook.lowest_capacity().ordered_bits(),
+    F64.infinity().ordered_bits(),
+  )
+}
+
+proof fn bisection_keeps_order(outlook: Outlook, smaller: F64, larger: F64, low: u64, high: u64) {
+  require smaller <= larger and low <= high
+  decreases high - low
+
+  claim outlook.bisect(smaller, low, high) >= outlook.bisect(larger, low, high)
+
+  if low < high {
+    middle = low + (high - low) / 2
+    bisection_keeps_order(outlook, smaller, larger, low, middle)
+    bisection_keeps_order(outlook, smaller, larger, middle + 1, high)
+  }
+}
+
+proof fn more_is_covered_too(outlook: Outlook, less: F64, more: F64) {
+  claim if less <= more and outlook.is_covered(less, outlook.factors.size) {
+    outlook.is_covered(more, outlook.factors.size)
+  }
 }

@@ -53,8 +53,17 @@ fn climb(start: Point, from: F64, to: F64, height_at: fn(F64) -> F64) -> Point {
 // Returns the lowest float that's enough, or infinity if no finite one is. Every float above one
 // that's enough has to be enough too.
 pub fn lowest_where(is_enough: fn(F64) -> Bool) -> F64 {
+  claim not result.is_nan()
+  claim result == F64.infinity() or is_enough(result)
+  claim result == -F64.infinity() or not is_enough(F64.from_ordered_bits(result.ordered_bits() - 1))
+
   var low = (-F64.infinity()).ordered_bits(), high = F64.infinity().ordered_bits()
   while low < high {
+    invariant (-F64.infinity()).ordered_bits() <= low <= high <= F64.infinity().ordered_bits()
+    invariant high == F64.infinity().ordered_bits() or is_enough(F64.from_ordered_bits(high))
+    invariant low == (-F64.infinity()).ordered_bits()
+      or not is_enough(F64.from_ordered_bits(low - 1))
+
     middle = low + (high - low) / 2
     if is_enough(F64.from_ordered_bits(middle)) { high = middle } else { low = middle + 1 }
   }
