@@ -193,7 +193,6 @@ pub fn analyze(readings: [Reading], quiet_gap: Duration, options: Options = Opti
   span = in_order[in_order.size - 1].time - in_order[0].time
   record_length = options.record_length else span
   record_years = in_years(record_length)
-  prove record_length == length
 
   trials = thresholds_to_try(in_order, quiet_gap, options).map(threshold => {
     try_threshold(in_order, threshold, quiet_gap, record_length, lowest, options.min_episodes)
