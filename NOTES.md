@@ -37,7 +37,7 @@ Readings, thresholds and levels are all at today's load, which is that of the la
 - Peaks as read are compared with the lowest reading as read, for idle readings, and with the fitted tail's own scale, for `coarse_readings`. They may lie under the threshold, so the step that says whether nearly all are equal is the restated median's height above it.
 - For a period near the shortest, or a chance near the highest, an interval may reach below the threshold. That end extends the tail downward, and is rough.
 - A level that's too large for a float is infinite, and so are both ends of an interval that the peaks can't bound, and any end that the search doesn't find. A lower end that's too large for a float is the largest float.
-- A chance's interval is 0 to 0 if no plausible tail reaches the capacity, and 0 to 1 if the peaks can't bound it. An infinite capacity has a chance of 0, and a capacity that's too large for a float is infinite.
+- A chance's interval is 0 to 0 if no plausible tail reaches the capacity, and 0 to 1 if the peaks can't bound it. An infinite capacity has a chance of 0, and a capacity that's too large for a float is infinite. One that overflows when it's divided by a year's factor isn't passed in that year.
 - Only the chance for a capacity warns that the tail never reaches it. The capacity for a chance never does.
 - An invalid number is refused before a capacity that's too low or a chance that's too high. The refusal of a chance gives the highest as a share, in its text too.
 - An answer's text gives the capacity that was asked about in full. It gives the chance that was asked for as a percentage to ten places, or in full if those would misstate it.
