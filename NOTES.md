@@ -4,7 +4,7 @@
 None.
 
 ## Rules that must always hold
-Readings, thresholds and levels are all at today's load, which is that of the latest reading. So is a capacity, once it's divided by a year's factor.
+Readings, thresholds and levels are all at today's load, which is that of the latest reading. So is a capacity, once it's divided by a month's factor.
 
 1. Each reading above the threshold belongs to exactly one episode, and only a quiet gap separates two episodes. High readings that are exactly one gap apart share an episode.
 2. An episode counts once, by its peak, however long it lasts.
@@ -14,7 +14,7 @@ Readings, thresholds and levels are all at today's load, which is that of the la
 6. A rarer level is never lower than a commoner one, however it's asked for.
 7. A level far beyond the record's length carries a warning. Far beyond is more than four record lengths.
 8. An interval holds its estimate. Where the peaks' tail is Pareto, a 95% interval holds the true level about 92 times in 100.
-9. A higher capacity is never said to be passed more often than a lower one, beyond rounding, and one that's under the threshold at today's load, in any year that's asked about, gets no figure.
+9. A higher capacity is never said to be passed more often than a lower one, beyond rounding, and one that's under the threshold at today's load, in any month of the horizon, gets no figure.
 10. A threshold is never chosen if over a tenth of its peaks, and at least three, are the record's lowest reading, either as restated or as read.
 11. No way of asking for a level gives a figure for a period shorter than the time between episodes.
 12. A capacity that's given for a chance is never said to have a higher chance, over the same horizon and growth.
@@ -37,7 +37,7 @@ Readings, thresholds and levels are all at today's load, which is that of the la
 - Peaks as read are compared with the lowest reading as read, for idle readings, and with the fitted tail's own scale, for `coarse_readings`. They may lie under the threshold, so the step that says whether nearly all are equal is the restated median's height above it.
 - For a period near the shortest, or a chance near the highest, an interval may reach below the threshold. That end extends the tail downward, and is rough.
 - A level that's too large for a float is infinite, and so are both ends of an interval that the peaks can't bound, and any end that the search doesn't find. A lower end that's too large for a float is the largest float.
-- A chance's interval is 0 to 0 if no plausible tail reaches the capacity, and 0 to 1 if the peaks can't bound it. An infinite capacity has a chance of 0, and a capacity that's too large for a float is infinite. One that overflows when it's divided by a year's factor isn't passed in that year.
+- A chance's interval is 0 to 0 if no plausible tail reaches the capacity, and 0 to 1 if the peaks can't bound it. An infinite capacity has a chance of 0, and a capacity that's too large for a float is infinite. One that overflows when it's divided by a month's factor isn't passed in that month.
 - Only the chance for a capacity warns that the tail never reaches it. The capacity for a chance never does.
 - An invalid number is refused before a capacity that's too low or a chance that's too high. The refusal of a chance gives the highest as a share, in its text too.
 - An answer's text gives the capacity that was asked about in full. It gives the chance that was asked for as a percentage to ten places, or in full if those would misstate it.
