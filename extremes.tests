@@ -712,3 +712,31 @@ test "both answers carry the warnings of an abrupt ceiling and of coarse reading
   expect capacity.warnings.has(warning) and capacity.warnings == analysis.level(1.0).warnings
   expect analysis.chance_of_passing(capacity.value, 1).warnings == capacity.warnings
 }
+
+// Ten years of readings, ten days apart, that vary by less than a year's fast growth.
+fn flat_analysis() -> Analysis {
+  readings = List.filled_by(365, at => {
+    Reading { time: hour(240 * at), value: 100.0 + 2.0 * (365.0 / (F64(at) + 0.5)).ln() }
+  })
+
+  analyze(readings, 72h, Options { thresholds: [101.0] })
+}
+
+test "a capacity for a flat load allows for the growth within each year" {
+  (future_growth, horizon, figures) = each(
+    (0.5, 2, "236.74 (95% interval 234.79 to 240.61)"),
+    (0.2, 3, "184.81 (95% interval 182.86 to 189.42)"),
+    (-0.2, 3, "106.54 (95% interval 105.48 to 108.93)"),
+    (0.0, 3, "113.58 (95% interval 110.88 to 120.33)"),
+  )
+
+  expect "{flat_analysis().capacity_for(0.1, horizon, 0.95, future_growth)}"
+    == "{horizon}-year capacity for a 10% chance: {figures}; "
+      + "warning: the shape wasn't seen to stay steady above the threshold"
+}
+
+test "so does a chance" {
+  chance = flat_analysis().chance_of_passing(180.0, 3, future_growth: 0.2)
+  expect percents(chance) == ["36.36", "26.22", "49.93"]
+  expect chance.warnings == [:unconfirmed_threshold]
+}
