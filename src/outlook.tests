@@ -101,3 +101,27 @@ test "a capacity keeps to its chance, is the lowest that does, and rises as the 
     lower = capacity
   }
 }
+
+// The textbook chance for a load that grows smoothly, taken in steps of about a day.
+fn smooth_chance(tail: Tail, capacity: F64, horizon: Int, growth: F64) -> F64 {
+  var count = 0.0
+  for step in 0..360 * horizon {
+    excess = max(capacity / (1.0 + growth).pow((F64(step) + 0.5) / 360.0) - tail.threshold, 0.0)
+    count += max(1.0 + tail.shape * excess / tail.scale, 0.0).pow(-1.0 / tail.shape)
+  }
+
+  1.0 - (-tail.episodes_per_year * count / 360.0).exp()
+}
+
+test "a capacity is within half a month's growth of what a smoothly growing load needs" (
+  horizon: Horizon,
+  percent: Percent,
+) {
+  (scale, shape) = each((2.0, -0.9), (2.0, 0.01), (10.0, 0.5))
+  tail = Tail { threshold: 100.0, scale, shape, episodes_per_year: 12.0 }
+  growth = F64(percent) / 100.0
+  capacity = Outlook(tail, horizon, growth).capacity(0.1)
+  margin = (growth.log1p().abs() / 24.0).exp() * (1.0 + 1e-9)
+  expect smooth_chance(tail, capacity * margin, horizon, growth) <= 0.1
+  expect smooth_chance(tail, capacity / margin, horizon, growth) >= 0.1
+}

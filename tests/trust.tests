@@ -375,3 +375,26 @@ test "about 95 in 100 intervals hold the true chance that a growing load passes 
   // This is 190, give or take three standard deviations.
   expect 181 <= held <= 199
 }
+
+// The true chance that bell-shaped load with independent days passes a capacity, as it grows daily.
+fn true_bell_chance(capacity: F64, horizon: Int, growth: F64) -> F64 {
+  var never_passed = 1.0
+  for day in 1..=horizon * 1461 / 4 {
+    score = (capacity / (1.0 + growth).pow(F64(day) / 365.25) - 100.0) / 5.0
+    never_passed *= 1.0 - (score / 2.0.sqrt()).erfc() / 2.0
+  }
+
+  1.0 - never_passed
+}
+
+test "on bell-shaped load that grows fast, a typical capacity for 10% has about that chance" {
+  set_time_limit(120s)
+  (growth, horizon) = each((0.1, 5), (0.2, 3))
+  var chances = List<F64>()
+  for seed in 0..15 {
+    capacity = analyze(bell_decade(0.0, u64(seed)), 0s).capacity_for(0.1, horizon, 0.95, growth)
+    chances.push(true_bell_chance(capacity.value, horizon, growth))
+  }
+
+  expect chances.sorted()[7].is_near(0.1, 0.03)
+}
