@@ -405,18 +405,18 @@ spec fn is_valid_plan(horizon: Int, confidence: F64, future_growth: F64) -> Bool
   1 <= horizon <= 100 and 0.0 < confidence < 1.0 and -0.5 <= future_growth <= 1.0
 }
 
-// The horizon is over four record lengths, or else the capacity's return period is, in every year.
+// The horizon is over four record lengths, or the capacity's return period is, in every month.
 spec fn Analysis.is_plan_far(self, ahead: Outlook, capacity: F64) -> Bool {
-  F64(ahead.factors.size) > 4.0 * @record_years or every factor in ahead.factors {
+  F64(ahead.horizon) > 4.0 * @record_years or every factor in ahead.factors {
     @tail().years_between(capacity / factor) > 4.0 * @record_years
   }
 }
 
 fn Analysis.plan_warnings(self, ahead: Outlook, capacity: F64) -> List<Warning> {
-  proved require ahead.is_covered(capacity, ahead.factors.size)
+  proved require ahead.is_covered(capacity, ahead.horizon)
 
   @warnings(
-    @is_far_beyond(F64(ahead.factors.size))
+    @is_far_beyond(F64(ahead.horizon))
       or ahead.return_periods(capacity).all(years => @is_far_beyond(years))
   )
 }

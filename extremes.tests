@@ -558,9 +558,9 @@ fn percents(chance: Chance) -> List<Text> {
 test "a capacity gets its chance of being passed as the load grows" {
   analysis = grown_analysis()
   chance = analysis.chance_of_passing(174.0, 10)
-  expect "{chance}" == "10-year chance of passing 174: 9.9363% (95% interval 1.8348% to 41.900%)"
-  expect chance.value.to_fixed(6) == "0.099363"
-  expect percents(analysis.chance_of_passing(175.0, 11)) == ["43.83", "24.08", "72.67"]
+  expect "{chance}" == "10-year chance of passing 174: 11.806% (95% interval 3.7861% to 43.234%)"
+  expect chance.value.to_fixed(6) == "0.118059"
+  expect percents(analysis.chance_of_passing(175.0, 11)) == ["46.09", "26.46", "73.74"]
 
   wider = analysis.chance_of_passing(174.0, 10, confidence: 0.99).interval
   expect wider.low < chance.interval.low and chance.interval.high < wider.high
@@ -568,19 +568,19 @@ test "a capacity gets its chance of being passed as the load grows" {
 
 test "a chance of exactly zero warns that the load may still get there" {
   chance = grown_analysis().chance_of_passing(175.0, 9)
-  expect chance.value == 0.0 and chance.interval.low == 0.0 and percents(chance)[2] == "10.46"
+  expect chance.value == 0.0 and chance.interval.low == 0.0 and percents(chance)[2] == "11.23"
   expect chance.warnings == [:far_beyond_record, :never_reached]
-  expect "{chance}".starts_with("9-year chance of passing 175: 0% (95% interval 0% to 10.4")
+  expect "{chance}".starts_with("9-year chance of passing 175: 0% (95% interval 0% to 11.2")
   expect "{chance}".ends_with("; warning: the fitted tail never reaches it, but the load may")
 }
 
 test "a capacity that falls under the threshold is refused, with the year and the lowest" {
   analysis = grown_analysis()
   expect analysis.chance_of_passing(140.0, 7).value > 0.9999
-  expect analysis.chance_of_passing(113.0, 10, future_growth: -0.02) succeeds
+  expect analysis.chance_of_passing(113.11, 10, future_growth: -0.02) succeeds
 
   (capacity, future_growth, first_year, lowest): (F64, F64?, Int, Text) =
-    each((140.0, none, 8, "149.90"), (112.0, -0.02, 1, "112.07"))
+    each((140.0, none, 8, "151.95"), (113.0, -0.02, 1, "113.11"))
   _ = analysis.chance_of_passing(capacity, 10, 0.95, future_growth) catch problem {
     expect problem is :under_threshold(low)
       and low.year == first_year
@@ -604,7 +604,7 @@ test "a heavy tail's chances rise with future growth, and carry a level's warnin
   growing = analysis.chance_of_passing(500.0, 5, future_growth: 0.1)
   expect percents(steady) == ["32.34", "7.17", "72.91"]
   expect (100.0 * steady.interval.low).to_fixed(3) == "7.170"
-  expect percents(growing) == ["53.00", "19.12", "86.87"]
+  expect percents(growing) == ["53.09", "19.23", "86.91"]
   expect steady.warnings == [:unconfirmed_threshold] and growing.warnings == steady.warnings
 
   long = analysis.chance_of_passing(500.0, 41)
@@ -612,14 +612,14 @@ test "a heavy tail's chances rise with future growth, and carry a level's warnin
   expect long.warnings == [:far_beyond_record, :unconfirmed_threshold]
 }
 
-test "a chance is far beyond the record once the horizon is, or every year's return period" {
+test "a chance is far beyond the record once the horizon is, or every month's return period" {
   analysis = ideal_decade(0.0, 200)
   common = analysis.level(5.0).value
   expect analysis.chance_of_passing(common, 40).warnings.is_empty()
   expect analysis.chance_of_passing(common, 41).warnings == [:far_beyond_record]
 
-  // The worst year is the last or the first, and has a factor of 1.331 or 0.9.
-  (future_growth, factor) = each((0.0, 1.0), (0.21, 1.331), (-0.19, 0.9))
+  (future_growth, worst_month) = each((0.0, 1.0), (0.21, 24.0), (-0.19, 1.0))
+  factor = (1.0 + future_growth).pow((worst_month - 0.5) / 12.0)
   (years, is_far) = each((39.99, false), (40.01, true))
   chance = analysis.chance_of_passing(factor * analysis.level(years).value, 2, 0.95, future_growth)
   expect chance.warnings.has(:far_beyond_record) == is_far
@@ -640,10 +640,10 @@ test "an invalid question about a capacity is refused" {
 test "a chance gets its capacity as the load grows, shrinks or stays" {
   analysis = grown_analysis()
   capacity = analysis.capacity_for(0.1, 10)
-  expect "{capacity}" == "10-year capacity for a 10% chance: 173.99 (95% interval 172.02 to 180.41)"
+  expect "{capacity}" == "10-year capacity for a 10% chance: 174.34 (95% interval 172.37 to 180.68)"
   expect 0.1 - 1e-12 < analysis.chance_of_passing(capacity.value, 10).value <= 0.1
   expect "{analysis.capacity_for(0.1, 10, future_growth: -0.02)}"
-    == "10-year capacity for a 10% chance: 130.07 (95% interval 128.61 to 135.30)"
+    == "10-year capacity for a 10% chance: 130.23 (95% interval 128.77 to 135.40)"
   expect "{analysis.capacity_for(0.1, 10, future_growth: 0.0)}"
     == "10-year capacity for a 10% chance: 133.21 (95% interval 131.64 to 141.10); "
       + "warning: far beyond the record's length"

@@ -4,7 +4,7 @@
 // It uses Grimshaw's reduction. Among the tails that share a ratio of shape to scale, one pass over
 // the peaks gives the likelihood of them all, so only that ratio has to be searched.
 
-import ./outlook { Outlook, PlanProblem, chance_of_any }
+import ./outlook { Outlook, PlanProblem, chance_of_any, months_per_year }
 import ./search
 import ./tail { LevelProblem, Tail }
 import ./ties
@@ -152,11 +152,11 @@ fn Fit.furthest_log_count(
   side: Side,
 ) -> F64 {
   reaches = outlook.factors.map(factor => @reach_at(capacity / factor, family.ratio))
-  nearest = reaches.min() else panic("a horizon has a year")
+  nearest = reaches.min() else panic("a horizon has a month")
   if not nearest.is_finite() { return -nearest }
 
-  // The years are added up as multiples of the worst, so that the sum can't underflow.
-  log_rate = @tail.episodes_per_year.ln()
+  // The months are added up as multiples of the worst, so that the sum can't underflow.
+  log_rate = (@tail.episodes_per_year / F64(months_per_year)).ln()
   family.furthest(budget, side, (scale, shift) => {
     multiple = reaches.sum(reach => ((nearest - reach) / scale).exp())
 

@@ -249,12 +249,12 @@ fn likeliest_with_shape(excesses: [F64], shape: F64) -> GridTail {
 // The textbook count of episodes that pass a capacity, with the tail extended downward if need be.
 fn plain_count(tail: Tail, capacity: F64, horizon: Int, growth: F64) -> F64 {
   var count = 0.0
-  for year in 1..=horizon {
-    excess = capacity / (1.0 + growth).pow(F64(year) - 0.5) - tail.threshold
+  for month in 1..=12 * horizon {
+    excess = capacity / (1.0 + growth).pow((F64(month) - 0.5) / 12.0) - tail.threshold
     count += max(1.0 + tail.shape * excess / tail.scale, 0.0).pow(-1.0 / tail.shape)
   }
 
-  tail.episodes_per_year * count
+  tail.episodes_per_year * count / 12.0
 }
 
 test "the textbook profile likelihood has dropped by 1.92 at each end of a chance's interval" {

@@ -1,12 +1,12 @@
-// Carries a tail through the years ahead, as the load grows or shrinks.
+// Carries a tail through the months ahead, as the load grows or shrinks.
 
 import ./figures { number_text }
 import ./growth { is_valid_growth }
 import ./search
 import ./tail { Tail }
 
-// `year` is the first, from 1, in which the capacity is under the threshold. `lowest` is the lowest
-// capacity that may be asked about over the whole horizon.
+// `year` is the first, from 1, with a month in which the capacity is under the threshold. `lowest`
+// is the lowest capacity that may be asked about over the whole horizon.
 pub data TooLow { year: Int, lowest: F64 }
 
 // `too_likely` holds the highest chance that may be asked for.
@@ -37,33 +37,41 @@ pub PlanProblem is Shown {
   }
 }
 
+pub const months_per_year = 12
+
 type Factor = F64 where it > 0.0 and it.is_finite()
 
-// There's a factor for each year, which is the load in the middle of that year over today's.
-pub type Outlook { pub readonly tail: Tail, pub readonly factors: List<Factor> }
-  where tail.threshold.is_finite()
+// There's a factor for each month of `horizon` years, which is the load in the middle of that month
+// over today's.
+pub type Outlook {
+  pub readonly tail: Tail,
+  pub readonly horizon: Int,
+  pub readonly factors: List<Factor>,
+} where tail.threshold.is_finite()
+  claim @factors.size == 12 * @horizon
 
 pub fn Outlook.new(tail: Tail, horizon: Int, growth: F64) -> Outlook fails PlanProblem {
   claim succeeds == (1 <= horizon <= 100 and -0.5 <= growth <= 1.0)
   claim if fails :invalid_horizon { not (1 <= horizon <= 100) }
+  claim if succeeds { identical(result.tail, tail) and result.horizon == horizon }
   claim if succeeds {
-    identical(result.tail, tail) and result.factors.size == horizon
-  }
-
-  claim if succeeds {
-    every at in 0..horizon {
-      identical(result.factors[at], (1.0 + growth).pow(F64(at) + 0.5))
+    every at in 0..12 * horizon {
+      identical(result.factors[at], (1.0 + growth).pow((F64(at) + 0.5) / 12.0))
     }
   }
 
   if not (1 <= horizon <= 100) { fail :invalid_horizon }
   if not is_valid_growth(growth) { fail :invalid_growth }
-  Outlook { tail, factors: List.filled_by(horizon, at => (1.0 + growth).pow(F64(at) + 0.5)) }
+  factors: List<Factor> = List.filled_by(months_per_year * horizon, at => {
+    (1.0 + growth).pow((F64(at) + 0.5) / F64(months_per_year))
+  })
+
+  Outlook { tail, horizon, factors }
 }
 
 // The chance that the capacity is passed within the horizon.
 pub fn Outlook.chance(self, capacity: F64) -> F64 fails PlanProblem {
-  claim succeeds == (not capacity.is_nan() and @is_covered(capacity, @factors.size))
+  claim succeeds == (not capacity.is_nan() and @is_covered(capacity, @horizon))
   claim if succeeds { identical(result, @bare_chance(capacity)) }
   claim if fails :under_threshold(low) { @is_true_of(low, capacity) }
 
@@ -75,10 +83,10 @@ pub fn Outlook.chance(self, capacity: F64) -> F64 fails PlanProblem {
   @bare_chance(capacity)
 }
 
-// At today's load, the capacity is at or above the threshold in each of the first `years`.
+// At today's load, the capacity is at or above the threshold in each month of the first `years`.
 pub spec fn Outlook.is_covered(self, capacity: F64, years: Int) -> Bool {
   every at, factor in @factors {
-    if at < years { capacity / factor >= @tail.threshold }
+    if at < 12 * years { capacity / factor >= @tail.threshold }
   }
 }
 
@@ -86,9 +94,9 @@ pub spec fn Outlook.is_covered(self, capacity: F64, years: Int) -> Bool {
 pub spec fn Outlook.is_true_of(self, low: TooLow, capacity: F64) -> Bool {
   @is_covered(capacity, low.year - 1)
     and not @is_covered(capacity, low.year)
-    and @is_covered(low.lowest, @factors.size)
+    and @is_covered(low.lowest, @horizon)
     and every lower: F64 {
-      if lower < low.lowest { not @is_covered(lower, @factors.size) }
+      if lower < low.lowest { not @is_covered(lower, @horizon) }
     }
 }
 
@@ -98,7 +106,7 @@ pub spec fn Outlook.is_true_of(self, low: TooLow, capacity: F64) -> Bool {
 pub fn Outlook.capacity(self, chance: F64) -> F64 fails PlanProblem {
   claim succeeds == (0.0 < chance < 1.0 and not (chance > @chance(@lowest_capacity())))
   claim if fails :too_likely(highest) { highest == @chance(@lowest_capacity()) }
-  claim if succeeds { not result.is_nan() and @is_covered(result, @factors.size) }
+  claim if succeeds { not result.is_nan() and @is_covered(result, @horizon) }
   claim if succeeds { @chance(result) <= chance }
 
   if not (0.0 < chance < 1.0) { fail :invalid_chance }
@@ -137,20 +145,20 @@ fn Outlook.keeps_to(self, capacity: F64, chance: F64) -> Bool {
 }
 
 fn Outlook.bare_chance(self, capacity: F64) -> F64 {
-  proved require @is_covered(capacity, @factors.size)
+  proved require @is_covered(capacity, @horizon)
 
   claim never panics
 
   if capacity == F64.infinity() { return 0.0 }
-  chance_of_any(@return_periods(capacity).sum(years => 1.0 / years))
+  chance_of_any(@return_periods(capacity).sum(years => 1.0 / years) / F64(months_per_year))
 }
 
 // The chance of at least one episode, if this many are expected.
 pub fn chance_of_any(expected: F64) -> F64 { -(-expected).expm1() }
 
-// The capacity's return period in each year.
+// The capacity's return period, in years, at each month's load.
 pub fn Outlook.return_periods(self, capacity: F64) -> List<F64> {
-  proved require @is_covered(capacity, @factors.size)
+  proved require @is_covered(capacity, @horizon)
 
   claim never panics
 
@@ -158,25 +166,26 @@ pub fn Outlook.return_periods(self, capacity: F64) -> List<F64> {
 }
 
 fn Outlook.first_year_under(self, capacity: F64) -> Int? {
-  claim (result is none) == @is_covered(capacity, @factors.size)
+  claim (result is none) == @is_covered(capacity, @horizon)
   claim if result is some(year) {
     @is_covered(capacity, year - 1) and not @is_covered(capacity, year)
   }
 
-  1 + try @factors.find_where(factor => not (capacity / factor >= @tail.threshold))
+  at = try @factors.find_where(factor => not (capacity / factor >= @tail.threshold))
+  1 + at / months_per_year
 }
 
 // The threshold times the largest factor could round to a capacity that's refused, so this searches
 // for it. Adding zero turns -0 into 0.
 pub fn Outlook.lowest_capacity(self) -> F64 {
-  claim not result.is_nan() and @is_covered(result, @factors.size)
+  claim not result.is_nan() and @is_covered(result, @horizon)
   claim every lower: F64 {
-    if lower < result { not @is_covered(lower, @factors.size) }
+    if lower < result { not @is_covered(lower, @horizon) }
   }
 
   lowest = search.lowest_where(capacity => @first_year_under(capacity) is none)
   prove every lower: F64 {
-    if lower < lowest { not @is_covered(lower, @factors.size) }
+    if lower < lowest { not @is_covered(lower, @horizon) }
   } by {
     if lower < lowest {
       more_is_covered_too(self, lower, F64.from_ordered_bits(lowest.ordered_bits() - 1))
@@ -216,7 +225,7 @@ proof fn bisection_keeps_order(outlook: Outlook, smaller: F64, larger: F64, low:
 }
 
 proof fn more_is_covered_too(outlook: Outlook, less: F64, more: F64) {
-  claim if less <= more and outlook.is_covered(less, outlook.factors.size) {
-    outlook.is_covered(more, outlook.factors.size)
+  claim if less <= more and outlook.is_covered(less, outlook.horizon) {
+    outlook.is_covered(more, outlook.horizon)
   }
 }

@@ -1,9 +1,13 @@
 // One episode a year passes 100, and one in (1 + x / 20)² passes it by more than x.
 const heavy = Tail { threshold: 100.0, scale: 10.0, shape: 0.5, episodes_per_year: 1.0 }
 
-test "a chance adds up the years, each at the load of its middle" {
-  // With 21% growth, the first two years have factors of 1.1 and 1.331.
-  expected = (1.0 + (242.0 - 100.0) / 20.0).powi(-2) + (1.0 + (200.0 - 100.0) / 20.0).powi(-2)
+test "a chance adds up the months, each at the load of its middle" {
+  var expected = 0.0
+  for month in 1..=24 {
+    at_todays_load = 266.2 / 1.21.pow((F64(month) - 0.5) / 12.0)
+    expected += (1.0 + (at_todays_load - 100.0) / 20.0).powi(-2) / 12.0
+  }
+
   expect Outlook(heavy, 2, 0.21).chance(266.2).is_near(1.0 - (-expected).exp(), 1e-14)
 }
 
@@ -23,13 +27,17 @@ fn too_low(outlook: Outlook, capacity: F64) -> TooLow? {
 }
 
 test "a refusal gives the first year under the threshold, and the lowest capacity for all years" {
-  (threshold, growth, capacity, year, lowest) = each(
-    (100.0, 0.21, 120.0, 2, 161.051),
-    (100.0, -0.19, 50.0, 1, 90.0),
-    (-100.0, 0.21, -150.0, 1, -110.0),
-    (-100.0, -0.19, -80.0, 2, -59.049),
+  // With 21% growth, months 11 to 13 have factors of 1.1815, 1.2004 and 1.2196.
+  (threshold, growth, capacity, year, worst_month) = each(
+    (100.0, 0.21, 120.0, 1, 36.0),
+    (100.0, 0.21, 121.0, 2, 36.0),
+    (100.0, 0.21, 175.0, 3, 36.0),
+    (100.0, -0.19, 50.0, 1, 1.0),
+    (-100.0, 0.21, -150.0, 1, 1.0),
+    (-100.0, -0.19, -80.0, 2, 36.0),
   )
 
+  lowest = threshold * (1.0 + growth).pow((worst_month - 0.5) / 12.0)
   low = too_low(Outlook(Tail { ..heavy, threshold }, 3, growth), capacity) else panic("it's low")
   expect low.year == year and low.lowest.is_near(lowest, 1e-12)
 }
@@ -91,7 +99,9 @@ test "a capacity keeps to its chance, is the lowest that does, and rises as the 
   is_negative: Bool,
 ) {
   threshold = if is_negative { -30.0 } else { 100.0 }
-  tail = Tail { ..heavy, threshold, shape: F64(shape) / 10.0 }
+
+  // With an episode a month, the worst month alone allows a chance of 0.6.
+  tail = Tail { ..heavy, threshold, shape: F64(shape) / 10.0, episodes_per_year: 12.0 }
   outlook = Outlook(tail, horizon, F64(growth) / 100.0)
   var lower = outlook.lowest_capacity()
   for chance in [0.6, 0.1, 0.1.nextafter(0.0), 1e-9, 5e-324] {

@@ -165,13 +165,13 @@ fn check_levels(analysis: Analysis) {
   }
 }
 
-// These records are short, so their episodes are too common for 10% to be refused.
+// These records have at least an episode a year, so the worst month alone allows a chance of 7%.
 fn check_plans(analysis: Analysis) {
-  capacity = analysis.capacity_for(0.1, 2)
+  capacity = analysis.capacity_for(0.07, 2)
   expect capacity.interval.has(capacity.value)
   chance = analysis.chance_of_passing(capacity.value, 2)
   expect 0.0 <= chance.interval.low <= chance.value <= chance.interval.high <= 1.0
-  expect chance.value <= 0.1
+  expect chance.value <= 0.07
 }
 
 fn check_refused_or_sound(readings: [Reading], quiet_gap: Duration, growth: F64 = 0.0) {
@@ -348,7 +348,7 @@ fn grown_decade(seed: u64) -> Analysis {
 }
 
 // The share of 1,000 made-up decades after that one in which the load passes a capacity. Here it
-// grows smoothly, and not a year at a time.
+// grows smoothly, and not a month at a time.
 fn share_passing(capacity: F64) -> F64 {
   var passed = 0
   for seed in 0..1000 {
