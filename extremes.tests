@@ -666,9 +666,10 @@ test "a chance above that of the lowest capacity is refused, with that chance" {
   analysis = five_peaks()
   capacity = analysis.capacity_for(0.39, 1)
   expect capacity.value.to_fixed(4) == "0.1711" and capacity.interval.low < 0.0
+  expect analysis.capacity_for(0.39346, 1).value.to_fixed(6) == "0.000462"
   _ = analysis.capacity_for(0.5, 1) catch problem {
     expect problem is :too_likely(highest) and highest.to_fixed(5) == "0.39347"
-    expect "{problem}".ends_with("the highest chance that may be asked for is 0.39347")
+    expect "{problem}".ends_with("the highest chance that may be asked for is 0.39346")
     return
   }
 
@@ -739,4 +740,37 @@ test "so does a chance" {
   chance = flat_analysis().chance_of_passing(180.0, 3, future_growth: 0.2)
   expect percents(chance) == ["36.36", "26.22", "49.93"]
   expect chance.warnings == [:unconfirmed_threshold]
+}
+
+test "a refused capacity prints a lowest one that's answered, and holds the exact one" {
+  analysis = flat_analysis()
+  expect analysis.chance_of_passing(223.45, 2, future_growth: 0.5) succeeds
+  (capacity, first_year) = each((210.0, 2), (140.0, 1))
+  expect analysis.chance_of_passing(capacity, 2, future_growth: 0.5) fails :under_threshold(low)
+    and low.year == first_year
+    and low.lowest.to_fixed(3) == "223.443"
+    and "{PlanProblem.under_threshold(low)}".ends_with(" is 223.45")
+
+  expect grown_analysis().chance_of_passing(151.95, 10) succeeds
+}
+
+test "a refused level prints a shortest period that's answered" {
+  analysis = heavy_analysis()
+  expect analysis.level(0.061518).value.to_fixed(2) == "110.00"
+  expect analysis.level(0.06) fails problem
+    and "{problem}" == "that level is under the threshold, which is passed once in 0.061518 years"
+}
+
+test "a refused return period prints a threshold that's answered" {
+  expect grown_analysis().tail().return_period(113.21).to_fixed(5) == "0.12507"
+
+  scaled = heavy_record().map(reading => Reading { ..reading, value: 10_000.0 * reading.value })
+  (analysis, printed) = each(
+    (grown_analysis(), "113.21"),
+    (analyze(heavy_record(), 72h, Options { thresholds: [110.2] }), "110.20"),
+    (analyze(scaled, 72h, Options { thresholds: [1100000.25] }), "1100001"),
+  )
+
+  expect analysis.tail().return_period(100.0) fails problem
+    and "{problem}".contains(" the threshold of {printed}, ")
 }
