@@ -20,6 +20,8 @@ Readings, thresholds and levels are all at today's load, which is that of the la
 12. A capacity that's given for a chance is never said to have a higher chance, over the same horizon and growth.
 13. A smaller chance never gets a lower capacity. Beyond rounding, a higher capacity or a shorter horizon never gets a higher chance.
 14. With no growth, restating changes no reading, and so no answer.
+15. With no future growth, months make no difference: but for rounding, a plan's E is its horizon over its capacity's return period.
+16. A limit that a refusal prints is never itself refused, when it's asked about as printed with all else the same.
 
 ## Other rules
 - A reading that equals the threshold isn't above it.
@@ -41,5 +43,5 @@ Readings, thresholds and levels are all at today's load, which is that of the la
 - Only the chance for a capacity warns that the tail never reaches it. The capacity for a chance never does.
 - An invalid number is refused before a capacity that's too low or a chance that's too high. The refusal of a chance gives the highest as a share, in its text too.
 - An answer's text gives the capacity that was asked about in full. It gives the chance that was asked for as a percentage to ten places, or in full if those would misstate it.
-- A number whose size is under 1e-15, or 1e16 or more, is printed in full. Any other in a refusal has five significant figures.
+- A number whose size is under 1e-15, or 1e16 or more, is printed in full. A limit whose last digit is moved keeps its decimal places, so 99.999 goes up to 100.000.
 - Two printed numbers that differ only in trailing zeros, as 100.000 and 100.00 do, don't count as reading differently.

@@ -1,18 +1,62 @@
 // A count of significant figures.
 pub type Figures = Int where 5 <= it <= 10
 
+const usual_figures = 5
+
 // Writes a number to significant figures, since readings may be in units of any size. A whole part
 // isn't rounded further.
-pub fn number_text(number: F64, figures: Figures = 5) -> Text {
-  // Zero and infinity have no magnitude, and extreme numbers read better with an exponent.
-  magnitude = number.abs().log10().floor().to_int(-15, 15) else return "{number}"
-  number.to_fixed(max(figures - 1 - magnitude, 0))
+pub fn number_text(number: F64, figures: Figures = usual_figures) -> Text {
+  places = decimal_places(number, figures) else return "{number}"
+  number.to_fixed(places)
 }
 
 expect number_text(123.456789) == "123.46"
 expect number_text(-0.00123456) == "-0.0012346"
 expect number_text(1234567.8) == "1234568"
 expect number_text(0.0) == "0"
+
+// Returns none for a number that's written in full. Zero and infinity have no magnitude, and
+// extreme numbers read better with an exponent.
+fn decimal_places(number: F64, figures: Figures) -> Int? {
+  magnitude = try number.abs().log10().floor().to_int(-15, 15)
+  max(figures - 1 - magnitude, 0)
+}
+
+// Which end of the allowed numbers a limit is.
+pub type End = lowest | highest
+
+// Writes a limit so that it's allowed when it's typed back. If `number_text` would round it out of
+// range, its last digit moves one step back in.
+pub fn limit_text(limit: F64, end: End) -> Text {
+  text = number_text(limit)
+  places = decimal_places(limit, usual_figures) else return text
+  as_read = text.to_float() else panic("a finite number reads back")
+  step = 0.1.powi(places)
+  match end {
+    :lowest if as_read < limit => (as_read + step).to_fixed(places)
+    :highest if as_read > limit => (as_read - step).to_fixed(places)
+    else => text
+  }
+}
+
+test limit_text {
+  110.2, :lowest              => "110.20"
+  110.2, :highest             => "110.20"
+  110.201, :lowest            => "110.21"
+  110.201, :highest           => "110.20"
+  110.209, :lowest            => "110.21"
+  110.209, :highest           => "110.20"
+  -110.209, :lowest           => "-110.20"
+  99.9994, :lowest            => "100.000"
+  -99.9996, :lowest           => "-99.999"
+  0.999996, :highest          => "0.99999"
+  1.00001e-15, :lowest        => "0.0000000000000010001"
+  1000000000000000.2, :lowest => "1000000000000001"
+  1.2345612e16, :lowest       => "12345612000000000"
+  1.2345678e-20, :highest     => "1.2345678e-20"
+  0.0, :lowest                => "0"
+  F64.infinity(), :lowest     => "Infinity"
+}
 
 // The fewest figures at which the unequal numbers all read differently, or the most if none will
 // do.

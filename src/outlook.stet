@@ -1,6 +1,6 @@
 // Carries a tail through the months ahead, as the load grows or shrinks.
 
-import ./figures { number_text }
+import ./figures { limit_text }
 import ./growth { is_valid_growth }
 import ./search
 import ./tail { Tail }
@@ -29,10 +29,10 @@ pub PlanProblem is Shown {
       :invalid_chance => "chance has to be above 0 and below 1"
       :too_likely(highest) =>
         "the capacity for that chance would be under the threshold, where the tail says nothing: "
-          + "the highest chance that may be asked for is {number_text(highest)}"
+          + "the highest chance that may be asked for is {limit_text(highest, :highest)}"
       :under_threshold(low) =>
         "that capacity is under the threshold in year {low.year}, where the tail says nothing: "
-          + "the lowest that may be asked about is {number_text(low.lowest)}"
+          + "the lowest that may be asked about is {limit_text(low.lowest, :lowest)}"
     }
   }
 }

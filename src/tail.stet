@@ -1,6 +1,6 @@
 // A generalized Pareto tail, which relates how high a level is to how rarely it's passed.
 
-import ./figures { number_text }
+import ./figures { limit_text }
 
 // Episodes pass `threshold` at a steady rate, and a peak is more than x above it with probability
 // (1 + shape * x / scale) ^ (-1 / shape). A negative shape means that peaks have a ceiling, and a
@@ -14,7 +14,9 @@ pub CapacityProblem is Shown {
   fn text(self) -> Text {
     match self {
       :invalid_capacity => "capacity has to be a number"
-      :under_threshold(threshold) => "that capacity is under the threshold of {number_text(threshold)}, where the tail says nothing"
+      :under_threshold(threshold) =>
+        "that capacity is under the threshold of {limit_text(threshold, :lowest)}, "
+          + "where the tail says nothing"
     }
   }
 }
@@ -27,8 +29,8 @@ pub LevelProblem is Shown {
     match self {
       :invalid_years => "years has to be positive and finite"
       :invalid_confidence => "confidence has to be above 0 and below 1"
-      :too_common(shortest) =>
-        "that level is under the threshold, which is passed once in {number_text(shortest)} years"
+      :too_common(shortest) => "that level is under the threshold, "
+        + "which is passed once in {limit_text(shortest, :lowest)} years"
     }
   }
 }
