@@ -774,3 +774,10 @@ test "a refused return period prints a threshold that's answered" {
   expect analysis.tail().return_period(100.0) fails problem
     and "{problem}".contains(" the threshold of {printed}, ")
 }
+
+test "a load that outgrows the floats needs an infinite capacity, for any chance" {
+  huge = heavy_record().map(reading => Reading { ..reading, value: 1e290 * reading.value })
+  capacity = analyze(huge, 72h).capacity_for(each(0.1, 0.999), 60, future_growth: 1.0)
+  expect capacity.value == F64.infinity()
+  expect capacity.interval == Interval { low: F64.max_value(), high: F64.infinity() }
+}
