@@ -109,6 +109,9 @@ pub fn Outlook.capacity(self, chance: F64) -> F64 fails PlanProblem {
   claim if succeeds { not result.is_nan() and @is_covered(result, @horizon) }
   claim if succeeds { @chance(result) <= chance }
 
+  // The highest chance that a refusal gives is one that may be asked for.
+  claim if fails :too_likely(highest) { 0.0 < highest < 1.0 }
+
   if not (0.0 < chance < 1.0) { fail :invalid_chance }
   lowest = @lowest_capacity()
   highest = @bare_chance(lowest)

@@ -48,3 +48,12 @@ test "a printed highest chance has a capacity" (horizon: Horizon, growth: Percen
   expect outlook.capacity(1.0.nextafter(0.0)) fails problem
     and outlook.capacity(typed_back("{problem}")) succeeds
 }
+
+test "at the limits of floats, a chance or else the printed highest one has a capacity" {
+  size = each(5e-324, 1e-300, 1e300, F64.max_value())
+  tail = Tail { ..usual, threshold: each(-size, size), scale: max(size / 1000.0, 5e-324) }
+  outlook = Outlook(tail, each(1, 100), each(-0.5, 0.0, 1.0))
+  _ = outlook.capacity(0.9) catch problem {
+    expect outlook.capacity(typed_back("{problem}")) succeeds
+  }
+}
