@@ -1,7 +1,7 @@
 # Notes
 
 ## Open questions
-None.
+- What should `capacity_for` do if even the lowest capacity has a chance of exactly 0? That takes the limits of floats, as when a threshold of 1e292 doubles for 60 years. By the rule for the highest chance, it would refuse every chance and print a limit of 0, which is itself refused. Rule 16 is taken to come first, so every chance gets that lowest capacity, which is infinite there.
 
 ## Rules that must always hold
 Readings, thresholds and levels are all at today's load, which is that of the latest reading. So is a capacity, once it's divided by a month's factor.

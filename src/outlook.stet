@@ -104,7 +104,7 @@ pub spec fn Outlook.is_true_of(self, low: TooLow, capacity: F64) -> Bool {
 //
 // Like `Tail.bare_level`, this bisects, so that not even rounding can put two answers out of order.
 pub fn Outlook.capacity(self, chance: F64) -> F64 fails PlanProblem {
-  claim succeeds == (0.0 < chance < 1.0 and not (chance > @chance(@lowest_capacity())))
+  claim succeeds == (0.0 < chance < 1.0 and not (0.0 < @chance(@lowest_capacity()) < chance))
   claim if fails :too_likely(highest) { highest == @chance(@lowest_capacity()) }
   claim if succeeds { not result.is_nan() and @is_covered(result, @horizon) }
   claim if succeeds { @chance(result) <= chance }
@@ -115,7 +115,10 @@ pub fn Outlook.capacity(self, chance: F64) -> F64 fails PlanProblem {
   if not (0.0 < chance < 1.0) { fail :invalid_chance }
   lowest = @lowest_capacity()
   highest = @bare_chance(lowest)
-  if chance > highest { fail :too_likely(highest) }
+
+  // At the limits of floats, even the lowest capacity may have no chance. A refusal would then
+  // leave nothing to ask for, and that capacity keeps to any chance.
+  if 0.0 < highest < chance { fail :too_likely(highest) }
   found =
     F64.from_ordered_bits(@bisect(chance, lowest.ordered_bits(), F64.infinity().ordered_bits()))
   prove not found.is_nan()
