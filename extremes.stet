@@ -13,6 +13,7 @@ import ./src/outlook { Outlook }
 import ./src/plans
 import ./src/tail
 import ./src/ties
+import ./src/units { Unit }
 
 pub type Reading = episodes.Reading
 pub type Episode = episodes.Episode
@@ -364,18 +365,24 @@ pub fn Analysis.chance_of_passing(
 
 // Returns the lowest capacity that has at most this chance of being passed within `horizon` years
 // of the latest reading, and an interval around it. The load grows as for `chance_of_passing`.
+//
+// With a `unit`, the capacity goes up to a whole number of those, so that it still keeps to the
+// chance, and the interval widens to whole numbers of them.
 pub fn Analysis.capacity_for(
   self,
   chance: F64,
   horizon: Int,
   confidence: F64 = 0.95,
   future_growth: F64? = none,
+  unit: F64? = none,
 ) -> Capacity fails PlanProblem {
   claim succeeds
     == (is_valid_plan(horizon, confidence, future_growth else @growth)
+      and (if unit is some(size) { size > 0.0 and size.is_finite() })
       and (@outlook(horizon, future_growth).capacity(chance) succeeds))
   claim if succeeds {
-    identical(result.value, @outlook(horizon, future_growth).capacity(chance))
+    lowest = @outlook(horizon, future_growth).capacity(chance)
+    identical(result.value, if unit is some(size) { units.round_up(lowest, size) } else { lowest })
   }
 
   // This capacity may always be asked about in turn.
@@ -385,16 +392,20 @@ pub fn Analysis.capacity_for(
 
   claim if succeeds { result.interval.low <= result.value <= result.interval.high }
   claim if succeeds {
-    @are_warnings_due(result.warnings, @is_plan_far(@outlook(horizon, future_growth), result.value))
+    months = @outlook(horizon, future_growth)
+    @are_warnings_due(result.warnings, @is_plan_far(months, months.capacity(chance)))
   }
 
   claim if succeeds { not result.warnings.has(:never_reached) }
 
   ahead = @outlook(horizon, future_growth)
   if not (0.0 < confidence < 1.0) { fail :invalid_confidence }
+  if unit is some(size) and Unit.of(size) is none { fail :invalid_unit }
   value = ahead.capacity(chance)
   interval = @fit.capacity_interval(ahead, chance, confidence)
-  Capacity { chance, horizon, value, confidence, interval, warnings: @plan_warnings(ahead, value) }
+  warnings = @plan_warnings(ahead, value)
+  exact = Capacity { chance, horizon, value, confidence, interval, warnings }
+  if unit is some(size) { plans.in_units(exact, size) } else { exact }
 }
 
 fn Analysis.outlook(self, horizon: Int, future_growth: F64?) -> Outlook fails PlanProblem {

@@ -18,6 +18,7 @@ pub type PlanProblem =
   | invalid_chance
   | under_threshold(TooLow)
   | too_likely(F64)
+  | invalid_unit
 
 pub PlanProblem is Shown {
   fn text(self) -> Text {
@@ -27,6 +28,7 @@ pub PlanProblem is Shown {
       :invalid_confidence => "confidence has to be above 0 and below 1"
       :invalid_capacity => "capacity has to be a number"
       :invalid_chance => "chance has to be above 0 and below 1"
+      :invalid_unit => "unit has to be positive and finite"
       :too_likely(highest) =>
         "the capacity for that chance would be under the threshold, where the tail says nothing: "
           + "the highest chance that may be asked for is {limit_text(highest, :highest)}"

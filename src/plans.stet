@@ -2,6 +2,7 @@
 
 import ./levels { Warning, estimate_text }
 import ./likelihood { Interval }
+import ./units { Unit, round_down, round_up }
 
 // `value` is the chance that `capacity` is passed within `horizon` years. It and its interval are
 // shares of 1, and only its text gives percentages. That text includes its warnings.
@@ -23,7 +24,8 @@ pub Chance is Shown {
 }
 
 // `value` is the lowest capacity that has at most this `chance` of being passed within `horizon`
-// years. Its text includes its warnings.
+// years. With a `unit`, it and its interval's ends are loads that are whole numbers of those. Its
+// text includes its warnings.
 pub data Capacity {
   chance: F64,
   horizon: Int,
@@ -31,12 +33,26 @@ pub data Capacity {
   confidence: F64,
   interval: Interval,
   warnings: List<Warning>,
+  unit: F64? = none,
+}
+
+// The value goes up even if the unit below is nearer, since no lower capacity keeps to the chance.
+pub fn in_units(capacity: Capacity, unit: Unit) -> Capacity {
+  low = round_down(capacity.interval.low, unit)
+  high = round_up(capacity.interval.high, unit)
+  Capacity {
+    ..capacity,
+    value: round_up(capacity.value, unit),
+    interval: Interval { low, high },
+    unit,
+  }
 }
 
 pub Capacity is Shown {
   fn text(self) -> Text {
     estimate = estimate_text(@value, @interval, @confidence, @warnings)
-    "{@horizon}-year capacity for a {as_percent(@chance)}% chance: {estimate}"
+    units = if @unit is some(unit) { ", in units of {unit}" } else { "" }
+    "{@horizon}-year capacity for a {as_percent(@chance)}% chance{units}: {estimate}"
   }
 }
 
