@@ -381,9 +381,10 @@ pub fn Analysis.capacity_for(
       and (if unit is some(size) { size > 0.0 and size.is_finite() })
       and (@outlook(horizon, future_growth).capacity(chance) succeeds))
   claim if succeeds {
-    lowest = @outlook(horizon, future_growth).capacity(chance)
-    identical(result.value, if unit is some(size) { units.round_up(lowest, size) } else { lowest })
+    identical(result.value, @outlook(horizon, future_growth).capacity(chance, unit))
   }
+
+  claim if succeeds { identical(result.unit, unit) }
 
   // This capacity may always be asked about in turn.
   claim if succeeds {
@@ -405,7 +406,13 @@ pub fn Analysis.capacity_for(
   interval = @fit.capacity_interval(ahead, chance, confidence)
   warnings = @plan_warnings(ahead, value)
   exact = Capacity { chance, horizon, value, confidence, interval, warnings }
-  if unit is some(size) { plans.in_units(exact, size) } else { exact }
+  size = unit else return exact
+
+  // As for any interval, the ends take in the value, so that rounding can't leave it out.
+  bought = ahead.capacity(chance, size)
+  low = min(bought, units.round_down(interval.low, size))
+  high = max(bought, units.round_up(interval.high, size))
+  Capacity { ..exact, value: bought, interval: Interval { low, high }, unit }
 }
 
 fn Analysis.outlook(self, horizon: Int, future_growth: F64?) -> Outlook fails PlanProblem {
@@ -541,8 +548,11 @@ pub proof fn a_capacity_keeps_to_its_chance(
   horizon: Int,
   confidences: (F64, F64),
   future_growth: F64?,
+  unit: F64?,
 ) {
-  claim if analysis.capacity_for(chance, horizon, confidences.0, future_growth) returns capacity
+  claim if analysis.capacity_for(
+    chance, horizon, confidences.0, future_growth, unit,
+  ) returns capacity
       and analysis.chance_of_passing(
         capacity.value, horizon, confidences.1, future_growth,
       ) returns said {
@@ -557,16 +567,23 @@ pub proof fn a_smaller_chance_is_never_lower(
   horizon: Int,
   confidences: (F64, F64),
   future_growth: F64?,
+  unit: F64?,
 ) {
   require smaller <= larger
 
-  claim if analysis.capacity_for(smaller, horizon, confidences.0, future_growth) returns safer
-      and analysis.capacity_for(larger, horizon, confidences.1, future_growth) returns riskier {
+  claim if analysis.capacity_for(smaller, horizon, confidences.0, future_growth, unit) returns safer
+      and analysis.capacity_for(larger, horizon, confidences.1, future_growth, unit) returns riskier
+      and units.is_under_limit(safer.value, unit) {
     safer.value >= riskier.value
   }
 
   if analysis.outlook(horizon, future_growth) returns ahead {
-    outlook.smaller_chance_is_never_lower(ahead, smaller, larger)
+    outlook.smaller_chance_is_never_lower(
+      ahead,
+      smaller,
+      larger,
+      if unit is some(size) { Unit.of(size) } else { none },
+    )
   }
 }
 

@@ -873,3 +873,9 @@ test "in units of any size, a capacity keeps to its chance and its warnings, and
     expect capacity.interval.has(capacity.value) and capacity.warnings == exact.warnings
   }
 }
+
+test "an infinite capacity stays so in units" {
+  huge = heavy_record().map(reading => Reading { ..reading, value: 1e290 * reading.value })
+  capacity = analyze(huge, 72h).capacity_for(0.1, 60, future_growth: 1.0, unit: 25.0)
+  expect with_ends(capacity) == (F64.infinity(), F64.max_value(), F64.infinity())
+}

@@ -4,6 +4,7 @@ import ./figures { limit_text }
 import ./growth { is_valid_growth }
 import ./search
 import ./tail { Tail }
+import ./units { Unit }
 
 // `year` is the first, from 1, with a month in which the capacity is under the threshold. `lowest`
 // is the lowest capacity that may be asked about over the whole horizon.
@@ -102,10 +103,11 @@ pub spec fn Outlook.is_true_of(self, low: TooLow, capacity: F64) -> Bool {
     }
 }
 
-// The lowest capacity whose chance is at most this, or infinity if it's too large for a float.
+// The lowest capacity whose chance is at most this, or infinity if it's too large for a float. With
+// a unit, it's the lowest whole number of those, even if the one below is nearer.
 //
 // Like `Tail.bare_level`, this bisects, so that not even rounding can put two answers out of order.
-pub fn Outlook.capacity(self, chance: F64) -> F64 fails PlanProblem {
+pub fn Outlook.capacity(self, chance: F64, unit: Unit? = none) -> F64 fails PlanProblem {
   claim succeeds == (0.0 < chance < 1.0 and not (0.0 < @chance(@lowest_capacity()) < chance))
   claim if fails :too_likely(highest) { highest == @chance(@lowest_capacity()) }
   claim if succeeds { not result.is_nan() and @is_covered(result, @horizon) }
@@ -121,28 +123,33 @@ pub fn Outlook.capacity(self, chance: F64) -> F64 fails PlanProblem {
   // At the limits of floats, even the lowest capacity may have no chance. A refusal would then
   // leave nothing to ask for, and that capacity keeps to any chance.
   if 0.0 < highest < chance { fail :too_likely(highest) }
-  found =
-    F64.from_ordered_bits(@bisect(chance, lowest.ordered_bits(), F64.infinity().ordered_bits()))
+  found = F64.from_ordered_bits(
+    @bisect(chance, unit, lowest.ordered_bits(), F64.infinity().ordered_bits())
+  )
   prove not found.is_nan()
   proof more_is_covered_too(self, lowest, found)
-  prove @keeps_to(found, chance)
-  found
+  prove @keeps_to(as_bought(found, unit), chance)
+  as_bought(found, unit)
+}
+
+fn as_bought(capacity: F64, unit: Unit?) -> F64 {
+  if unit is some(size) { units.round_up(capacity, size) } else { capacity }
 }
 
 // Searches the floats from `low` to `high`, each of which is given by its `ordered_bits`.
-fn Outlook.bisect(self, chance: F64, low: u64, high: u64) -> u64 {
+fn Outlook.bisect(self, chance: F64, unit: Unit?, low: u64, high: u64) -> u64 {
   require low <= high
   decreases high - low
 
   claim low <= result <= high
-  claim result == high or @keeps_to(F64.from_ordered_bits(result), chance)
+  claim result == high or @keeps_to(as_bought(F64.from_ordered_bits(result), unit), chance)
 
   if low == high { return low }
   middle = low + (high - low) / 2
-  if @keeps_to(F64.from_ordered_bits(middle), chance) {
-    @bisect(chance, low, middle)
+  if @keeps_to(as_bought(F64.from_ordered_bits(middle), unit), chance) {
+    @bisect(chance, unit, low, middle)
   } else {
-    @bisect(chance, middle + 1, high)
+    @bisect(chance, unit, middle + 1, high)
   }
 }
 
@@ -203,32 +210,49 @@ pub fn Outlook.lowest_capacity(self) -> F64 {
   lowest + 0.0
 }
 
-pub proof fn smaller_chance_is_never_lower(outlook: Outlook, smaller: F64, larger: F64) {
+pub proof fn smaller_chance_is_never_lower(
+  outlook: Outlook,
+  smaller: F64,
+  larger: F64,
+  unit: Unit?,
+) {
   require smaller <= larger
 
-  claim if outlook.capacity(smaller) succeeds and outlook.capacity(larger) succeeds {
-    outlook.capacity(smaller) >= outlook.capacity(larger)
+  claim if outlook.capacity(smaller, unit) succeeds
+      and outlook.capacity(larger, unit) succeeds
+      and units.is_under_limit(outlook.capacity(smaller, unit), unit) {
+    outlook.capacity(smaller, unit) >= outlook.capacity(larger, unit)
   }
 
-  bisection_keeps_order(
-    outlook,
-    smaller,
-    larger,
-    outlook.lowest_capacity().ordered_bits(),
-    F64.infinity().ordered_bits(),
-  )
+  low = outlook.lowest_capacity().ordered_bits()
+  high = F64.infinity().ordered_bits()
+  bisection_keeps_order(outlook, smaller, larger, unit, low, high)
+  if unit is some(size) {
+    units.rounding_keeps_order(
+      F64.from_ordered_bits(outlook.bisect(larger, unit, low, high)),
+      F64.from_ordered_bits(outlook.bisect(smaller, unit, low, high)),
+      size,
+    )
+  }
 }
 
-proof fn bisection_keeps_order(outlook: Outlook, smaller: F64, larger: F64, low: u64, high: u64) {
+proof fn bisection_keeps_order(
+  outlook: Outlook,
+  smaller: F64,
+  larger: F64,
+  unit: Unit?,
+  low: u64,
+  high: u64,
+) {
   require smaller <= larger and low <= high
   decreases high - low
 
-  claim outlook.bisect(smaller, low, high) >= outlook.bisect(larger, low, high)
+  claim outlook.bisect(smaller, unit, low, high) >= outlook.bisect(larger, unit, low, high)
 
   if low < high {
     middle = low + (high - low) / 2
-    bisection_keeps_order(outlook, smaller, larger, low, middle)
-    bisection_keeps_order(outlook, smaller, larger, middle + 1, high)
+    bisection_keeps_order(outlook, smaller, larger, unit, low, middle)
+    bisection_keeps_order(outlook, smaller, larger, unit, middle + 1, high)
   }
 }
 

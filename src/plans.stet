@@ -2,7 +2,6 @@
 
 import ./levels { Warning, estimate_text }
 import ./likelihood { Interval }
-import ./units { Unit, round_down, round_up }
 
 // `value` is the chance that `capacity` is passed within `horizon` years. It and its interval are
 // shares of 1, and only its text gives percentages. That text includes its warnings.
@@ -34,18 +33,6 @@ pub data Capacity {
   interval: Interval,
   warnings: List<Warning>,
   unit: F64? = none,
-}
-
-// The value goes up even if the unit below is nearer, since no lower capacity keeps to the chance.
-pub fn in_units(capacity: Capacity, unit: Unit) -> Capacity {
-  low = round_down(capacity.interval.low, unit)
-  high = round_up(capacity.interval.high, unit)
-  Capacity {
-    ..capacity,
-    value: round_up(capacity.value, unit),
-    interval: Interval { low, high },
-    unit,
-  }
 }
 
 pub Capacity is Shown {

@@ -34,7 +34,6 @@ test "a unit reads in full" {
   (unit, expected) = each((0.123456789012, "0.123456789012"), (1e-300, "1e-300"))
   interval = Interval { low: 1.0, high: 3.0 }
   exact = Capacity { chance: 0.1, horizon: 3, value: 2.0, confidence: 0.9, interval, warnings: [] }
-  expect "{in_units(exact, unit)}".starts_with(
-    "3-year capacity for a 10% chance, in units of {expected}: "
-  )
+  capacity = Capacity { ..exact, unit }
+  expect "{capacity}".starts_with("3-year capacity for a 10% chance, in units of {expected}: ")
 }
