@@ -27,4 +27,7 @@ fn main() {
   // What would have only a 10% chance of being passed? And if growth speeds up to 5%?
   Console.print("{analysis.capacity_for(0.1, 10)}")
   Console.print("{analysis.capacity_for(0.1, 10, future_growth: 0.05)}")
+
+  // What should be ordered, if it comes in racks of 25?
+  Console.print("{analysis.capacity_for(0.1, 10, unit: 25.0)}")
 }
