@@ -1,7 +1,7 @@
 import random
 import ./src/samples {
-  daily, hour, hourly, metered, ideal_excesses, pareto_excess, random_excesses, seasonal, tenths,
-  with_growth,
+  daily, drawn_decade, hour, hourly, metered, ideal_excesses, pareto_excess, random_excesses,
+  seasonal, tenths, with_growth,
 }
 
 const ten_years = Options { record_length: year * 10 }
@@ -878,4 +878,45 @@ test "an infinite capacity stays so in units" {
   huge = heavy_record().map(reading => Reading { ..reading, value: 1e290 * reading.value })
   capacity = analyze(huge, 72h).capacity_for(0.1, 60, future_growth: 1.0, unit: 25.0)
   expect with_ends(capacity) == (F64.infinity(), F64.max_value(), F64.infinity())
+}
+
+const very_heavy =
+  "; warning: the tail is very heavy, as when rare surges mix with ordinary peaks, "
+    + "so the answer may be far too high"
+
+// Two surges a year. The true 30-year level is 141.8.
+fn surging_record(seed: Int) -> List<Reading> {
+  drawn_decade(seed, (day, draw) => if day % 183 == 90 { 60.0 + 20.0 * draw } else { 50.0 + draw })
+}
+
+test "a level that rare surges make many times too high says that it may be" {
+  set_time_limit(120s)
+  expect analyze(surging_record(274), 72h).level(30.0).value.to_fixed(1) == "2235.2"
+  for seed in 101..=300 {
+    level = analyze(surging_record(seed), 72h).level(30.0)
+    if level.value > 3.0 * 141.8 { expect "{level}".contains(very_heavy) }
+  }
+}
+
+test "every kind of answer warns of a very heavy tail" {
+  readings = List.filled_by(365, at => {
+    Reading { time: hour(240 * at), value: 80.0 + 20.0 * (365.0 / (F64(at) + 0.5)).pow(0.55) }
+  })
+
+  analysis = analyze(readings, 72h, Options { thresholds: [110.0] })
+  expect analysis.tail().shape.to_fixed(3) == "0.545"
+
+  warnings = "; warning: the shape wasn't seen to stay steady above the threshold{very_heavy}"
+  chance = analysis.chance_of_passing(500.0, 10)
+  capacity = analysis.capacity_for(0.1, 1, unit: 25.0)
+  expect "{analysis.level(10.0)}"
+    == "10-year level: 585.14 (95% interval 371.55 to 1282.2){warnings}"
+  expect chance.value.to_fixed(5) == "0.75414" and "{chance}".ends_with("){warnings}")
+  expect capacity.value == 575.0 and "{capacity}".ends_with("){warnings}")
+}
+
+test "a shape just under 0.5 isn't very heavy" {
+  analysis = heavy_analysis()
+  expect analysis.tail().shape.to_fixed(3) == "0.489"
+  expect analysis.level(10.0).warnings == [:unconfirmed_threshold]
 }

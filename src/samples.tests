@@ -32,12 +32,27 @@ pub fn daily(values: [F64]) -> List<Reading> {
   List.filled_by(values.size, at => Reading { time: hour(24 * at), value: values[at] })
 }
 
+// The draws that the owner's cases are made from. The state starts as the seed.
+pub data Draws { state: Int }
+
+pub fn Draws.uniform(edit self) -> F64 {
+  @state = 48271 * @state % 2147483647
+  F64(@state) / 2147483647.0
+}
+
+pub fn Draws.exponential(edit self) -> F64 { -@uniform().ln() }
+
+// Ten years of daily readings. `load` is given each day's number and an exponential draw.
+pub fn drawn_decade(seed: Int, load: fn(Int, F64) -> F64) -> List<Reading> {
+  var draws = Draws { state: seed }
+  daily(List.filled_by(3653, day => load(day, draws.exponential())))
+}
+
 // A daily load that's high in summer and low in winter and at weekends, with noise that lingers.
 pub fn seasonal(seed: Int, days: Size) -> List<Reading> {
-  var state = seed, noise = 0.0, readings = List<Reading>()
+  var draws = Draws { state: seed }, noise = 0.0, readings = List<Reading>()
   for day in 0..days {
-    state = 48271 * state % 2147483647
-    noise = 0.7 * noise + F64(state) / 2147483647.0 - 0.5
+    noise = 0.7 * noise + draws.uniform() - 0.5
     load = 100.0 + 20.0 * (tau * F64(day) / 365.25).sin() + 12.0 * noise
     weekend_dip = if day % 7 >= 5 { 8.0 } else { 0.0 }
     readings.push(Reading { time: hour(24 * day), value: load - weekend_dip })
