@@ -920,3 +920,10 @@ test "a shape just under 0.5 isn't very heavy" {
   expect analysis.tail().shape.to_fixed(3) == "0.489"
   expect analysis.level(10.0).warnings == [:unconfirmed_threshold]
 }
+
+test "the warning of a heavy tail comes just before that of coarse rounding" {
+  peaks = ideal_excesses(0.8, 400).map(peak => peak.round())
+  analysis = analyze(hourly(peaks), 0s, Options { ..ten_years, thresholds: [0.5] })
+  expect analysis.level(50.0).warnings
+    == [:far_beyond_record, :unconfirmed_threshold, :heavy_tail, :coarse_readings]
+}

@@ -14,6 +14,7 @@ test "a level's text gives its own confidence, and every one of its warnings" {
     "warning: far beyond the record's length",
     "warning: the shape wasn't seen to stay steady above the threshold",
     "warning: the peaks stop abruptly, as if capped, so the interval is unreliable",
+    "warning: the tail is very heavy, as when rare surges mix with ordinary peaks, so the answer may be far too high",
     "warning: the readings are coarsely rounded, so the level may be too low",
     "warning: the fitted tail never reaches it, but the load may",
   ]
