@@ -1,8 +1,7 @@
 # Notes
 
 ## Open questions
-- May a capacity in units be rounded down? The nearest whole number of units was asked for, but a capacity is the lowest that keeps to its chance, so going down breaks rule 12. In units of 10, the grown record's 174.34 for a 10% chance would be 170, which has a chance of 45%. Rule 12 is taken to come first, so where the nearest is below the capacity, the next one up is given, here 180.
-- What should a capacity in units be if the next whole number of them is too large for a float, as for 1.5e308 in units of 1e308? No answer meets both halves of rule 17. It stays as it is, which keeps it within a unit, and so does an interval's end.
+None.
 
 ## Rules that must always hold
 Readings, thresholds and levels are all at today's load, which is that of the latest reading. So is a capacity, once it's divided by a month's factor.
@@ -23,7 +22,8 @@ Readings, thresholds and levels are all at today's load, which is that of the la
 14. With no growth, restating changes no reading, and so no answer.
 15. With no future growth, months make no difference: but for rounding, a plan's E is its horizon over its capacity's return period.
 16. A limit that a refusal prints is never itself refused, when it's asked about as printed with all else the same.
-17. A capacity in units is a whole number of them, but for float error, and is less than one unit from the capacity without a unit.
+17. A capacity in units is a whole number of them, but for float error, and is less than one unit from the capacity without a unit. It always goes up, but stays as it is if the next whole number would overflow.
+18. A level, a chance or a capacity warns of a very heavy tail exactly when the chosen shape is 0.5 or more.
 
 ## Other rules
 - A reading that equals the threshold isn't above it.
@@ -44,6 +44,7 @@ Readings, thresholds and levels are all at today's load, which is that of the la
 - A chance's interval is 0 to 0 if no plausible tail reaches the capacity, and 0 to 1 if the peaks can't bound it. An infinite capacity has a chance of 0, and a capacity that's too large for a float is infinite. One that overflows when it's divided by a month's factor isn't passed in that month.
 - Where even the lowest capacity has a chance of exactly 0, every chance gets that capacity.
 - A capacity or an end that's a whole number of units but for the rounding of floats isn't moved by a unit, so 0.9 stays 0.9 in units of 0.3.
+- Warnings come in the order of README.md's table.
 - Only the chance for a capacity warns that the tail never reaches it. The capacity for a chance never does.
 - An invalid number is refused before a capacity that's too low or a chance that's too high. The refusal of a chance gives the highest as a share, in its text too.
 - An answer's text gives the capacity that was asked about in full. It gives the chance that was asked for as a percentage to ten places, or in full if those would misstate it.

@@ -44,6 +44,9 @@ const far_beyond = 4.0
 // From this shape down, the theory behind likelihood intervals doesn't hold.
 const irregular_shape = -0.5
 
+// From this shape up, peaks have no finite variance, and a fit may well be bridging two kinds.
+const heavy_shape = 0.5
+
 pub data Options {
   // A threshold that leaves fewer episodes is never chosen. It has to be at least 3, since two
   // parameters are fitted.
@@ -449,6 +452,7 @@ fn Analysis.warnings(self, is_far_beyond: Bool) -> List<Warning> {
   if is_far_beyond { warnings.push(:far_beyond_record) }
   if not @evidence.is_confirmed() { warnings.push(:unconfirmed_threshold) }
   if @fit.tail.shape <= irregular_shape { warnings.push(:abrupt_ceiling) }
+  if @fit.tail.shape >= heavy_shape { warnings.push(:heavy_tail) }
   peaks = @episodes.map(episode => episode.peak.value)
   as_read = @episodes.map(episode => episode.peak_as_read)
   if has_coarse_steps(peaks, @fit.tail.scale)
