@@ -1,0 +1,44 @@
+// Checks that rounded readings get much the same levels when they're slightly off their steps.
+
+import ../extremes { Options, Reading, analyze }
+import ../src/samples { Draws, daily, drawn_decade }
+
+// At a scale of 1, the true 50-year level is 19.8.
+fn whole_numbers(seed: Int, scale: F64 = 1.0) -> List<Reading> {
+  drawn_decade(seed, (_, draw) => (10.0 + scale * draw).round())
+}
+
+fn with_stray(seed: Int, stray: F64) -> List<Reading> {
+  var readings = whole_numbers(seed)
+  readings[100].value = stray
+  readings
+}
+
+fn level_of(readings: [Reading], growth: F64 = 0.0) -> F64 {
+  analyze(readings, 72h, Options { growth }).tail().bare_level(50.0)
+}
+
+test "one stray reading doesn't make a level absurd" {
+  stray = each(14.99, 14.9)
+  expect level_of(whole_numbers(120)).to_fixed(3) == "20.067"
+  expect 18.0 <= level_of(with_stray(120, stray)) <= 22.0
+  for seed in 101..=140 { expect 15.0 <= level_of(with_stray(seed, stray)) <= 30.0 }
+}
+
+test "nor does a small growth" {
+  growth = each(0.0001, 0.001, 0.002)
+  expect 18.0 <= level_of(whole_numbers(134), growth) <= 22.0
+  for seed in 101..=140 { expect 15.0 <= level_of(whole_numbers(seed), growth) <= 30.0 }
+}
+
+test "nor does a clock that's up to a minute out" {
+  for seed in 101..=140 {
+    var draws = Draws { state: seed }
+    rates = List.filled_by(3653, _ => {
+      count = (10.0 + draws.exponential()).round()
+      count * 86400.0 / (86400.0 + (120.0 * (draws.uniform() - 0.5)).round())
+    })
+
+    expect 15.0 <= level_of(daily(rates)) <= 30.0
+  }
+}
