@@ -1,5 +1,6 @@
 // Checks that rounded readings get much the same levels when they're slightly off their steps.
 
+import random
 import ../extremes { Options, Reading, analyze }
 import ../src/samples { Draws, daily, drawn_decade }
 
@@ -40,5 +41,23 @@ test "nor does a clock that's up to a minute out" {
     })
 
     expect 15.0 <= level_of(daily(rates)) <= 30.0
+  }
+}
+
+test "however many readings are a little off their steps, either way, the level stays near" {
+  set_time_limit(120s)
+  scale = each(0.5, 1.0, 2.0)
+  share = each(0.01, 0.3, 1.0)
+  error = each(1e-4, 0.01, 0.1)
+  (least, most) = each((-error, 0.0), (-error, error), (0.0, error))
+  for seed in 101..=105 {
+    var rng = random.new(u64(seed))
+    exact = whole_numbers(seed, scale)
+    moved = exact.map(reading => {
+      offset = if rng.chance(share) { least + (most - least) * rng.float() } else { 0.0 }
+      Reading { ..reading, value: reading.value + offset }
+    })
+
+    expect level_of(moved).is_near(level_of(exact), scale)
   }
 }
