@@ -9,9 +9,15 @@ import ./ties
 
 const rung_count = 20
 
+// Fewer peaks than this would too often bunch by chance.
+const min_bunch_size = 10
+
+// As a share of the gaps beside it. At 1, float error could make a bunch of two of a meter's steps.
+const max_bunch_width = 0.8
+
 // Returns thresholds that leave from half of the local peaks down to `min_episodes` of them, in
-// steps of equal ratio. A short record starts lower, to have room to see the shape steady. Tied
-// peaks give the same threshold more than once.
+// steps of equal ratio. A short record starts lower, to have room to see the shape steady. Tied or
+// bunched peaks give the same threshold more than once.
 pub fn thresholds(readings: [Restated], quiet_gap: Duration, min_episodes: Int) -> List<F64> {
   proved require episodes.is_in_time_order(readings)
   proved require every reading in readings { reading.value.is_finite() }
@@ -21,7 +27,7 @@ pub fn thresholds(readings: [Restated], quiet_gap: Duration, min_episodes: Int) 
   claim every threshold in result { not threshold.is_nan() }
 
   peaks = ties.sorted_and_tied(local_peaks(readings, quiet_gap))
-  if peaks.is_empty() { return [] }
+  least = readings.min_by(reading => reading.value) else return []
 
   total = F64(peaks.size)
   fewest = min(F64(min_episodes), total)
@@ -29,7 +35,7 @@ pub fn thresholds(readings: [Restated], quiet_gap: Duration, min_episodes: Int) 
   List.filled_by(rung_count, rung => {
     count = most * (fewest / most).pow(F64(rung) / F64(rung_count - 1))
     kept = count.round().to_int(1, peaks.size) else panic("the count is between fewest and most")
-    threshold_under(peaks[peaks.size - kept], peaks)
+    threshold_under(bunch_around(peaks.size - kept, peaks, least.value), peaks)
   })
 }
 
@@ -77,14 +83,42 @@ fn local_peaks(readings: [Restated], quiet_gap: Duration) -> List<F64> {
   peaks
 }
 
-// Goes halfway down to the next peak. With rounded readings, a threshold right at that peak would
-// make every excess half a step too large. The lowest peak borrows the step above it.
-fn threshold_under(peak: F64, sorted_peaks: [F64]) -> F64 {
-  claim if peak.is_finite() { not result.is_nan() }
+// The lowest and highest of some peaks that count as one value, as rounded readings should when
+// they're slightly off their step. A threshold among them would leave many tiny excesses, and a fit
+// would need a heavy tail to reach the next step.
+data Bunch { low: F64, high: F64 }
 
-  below = sorted_peaks.get(sorted_peaks.partition_point(other => other < peak) - 1)
-  above = sorted_peaks.get(sorted_peaks.partition_point(other => other <= peak))
-  neighbor = below else above else peak
-  halfway = peak - (peak / 2.0 - neighbor / 2.0).abs()
-  if halfway.is_finite() and halfway < peak { halfway } else { peak.nextafter(-F64.max_value()) }
+// The widest run of enough peaks, around the one at this position, that's clearly narrower than the
+// gap on each side of it. If there's none, it's that peak alone.
+fn bunch_around(at: Size, sorted_peaks: [F64], lowest_reading: F64) -> Bunch {
+  claim if every peak in sorted_peaks { peak.is_finite() } { result.low.is_finite() }
+
+  var first = at, last = at, bunch = Bunch { low: sorted_peaks[at], high: sorted_peaks[at] }
+
+  // A twentieth have to lie above it, or a few outliers would make one bunch of all the others.
+  while 20 * (sorted_peaks.size - 1 - last) >= sorted_peaks.size - first {
+    run = Bunch { low: sorted_peaks[first], high: sorted_peaks[last] }
+    gap_below = run.low - (sorted_peaks.get(first - 1) else lowest_reading)
+    gap_above = sorted_peaks[last + 1] - run.high
+    is_narrow = run.high - run.low < max_bunch_width * min(gap_below, gap_above)
+    if is_narrow and last + 1 - first >= min_bunch_size { bunch = run }
+
+    // A bunch's own gaps are narrower than those around it, so this can't step past one.
+    if first > 0 and gap_below < gap_above { first -= 1 } else { last += 1 }
+  }
+
+  bunch
+}
+
+// Goes halfway down to the next peak. With rounded readings, a threshold right at that peak would
+// make every excess half a step too large. The lowest peaks borrow the step above them.
+fn threshold_under(bunch: Bunch, sorted_peaks: [F64]) -> F64 {
+  claim if bunch.low.is_finite() { not result.is_nan() }
+
+  Bunch { low, high } = bunch
+  below = sorted_peaks.get(sorted_peaks.partition_point(other => other < low) - 1)
+  above = sorted_peaks.get(sorted_peaks.partition_point(other => other <= high)) else high
+  half_step = if below is some(next) { low / 2.0 - next / 2.0 } else { above / 2.0 - high / 2.0 }
+  halfway = low - half_step
+  if halfway.is_finite() and halfway < low { halfway } else { low.nextafter(-F64.max_value()) }
 }

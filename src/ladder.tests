@@ -19,6 +19,43 @@ test "a flat record has a threshold just under it, and an empty one has none" {
   expect thresholds([], 0s, 30).is_empty()
 }
 
+// A peak at 0, some from 10 to 10 + `width`, and some at 20.
+fn three_steps(middle_count: Size, width: F64, top_count: Size) -> List<F64> {
+  middle = List.filled_by(middle_count, at => 10.0 + width * F64(at) / F64(middle_count - 1))
+  [0.0] + middle + List.filled(top_count, 20.0)
+}
+
+test "a bunch has ten peaks, is under four fifths of its gaps, and has a twentieth above it" {
+  (count, width, top_count, is_bunch) = each(
+    (10, 4.4, 5, true),
+    (9, 4.4, 5, false),
+    (10, 4.5, 5, false),
+    (38, 1.0, 2, true),
+    (39, 1.0, 2, false),
+  )
+
+  peaks = three_steps(count, width, top_count)
+  for at in 1..=count {
+    (low, high) = if is_bunch { (peaks[1], peaks[count]) } else { (peaks[at], peaks[at]) }
+    expect bunch_around(at, peaks, 0.0) == Bunch { low, high }
+  }
+}
+
+test "the lowest peaks are a bunch if they're clear of the lowest reading, and borrow the gap above" {
+  (lowest_reading, expected) = each((7.4, 6.0), (7.6, 10.9375))
+  peaks = three_steps(17, 2.0, 5)
+  threshold = threshold_under(bunch_around(8, peaks[1..], lowest_reading), peaks[1..])
+  expect threshold == expected
+}
+
+test "a meter's exact steps never bunch together" {
+  step = each(0.1, 0.3, 1.0)
+  peaks = List.filled_by(1000, at => step * F64(at / 20))
+  for at, peak in peaks {
+    expect bunch_around(at, peaks, 0.0) == Bunch { low: peak, high: peak }
+  }
+}
+
 type Small = Int where 0 <= it <= 4
 
 test "local peaks match a comparison of every pair" (
