@@ -927,3 +927,18 @@ test "the warning of a heavy tail comes just before that of coarse rounding" {
   expect analysis.level(50.0).warnings
     == [:far_beyond_record, :unconfirmed_threshold, :heavy_tail, :coarse_readings]
 }
+
+test "restating doesn't hide a meter that tops out" {
+  loads = with_growth(drawn_decade(11, (_, draw) => 60.0 + 5.0 * draw), 0.03)
+  uncapped = analyze(loads, 72h, Options { growth: 0.03 }).level(10.0)
+  expect uncapped.value.to_fixed(3) == "98.291" and uncapped.warnings.is_empty()
+
+  readings = loads.map(reading => Reading { ..reading, value: min(reading.value, 70.0) })
+  analysis = analyze(readings, 72h, Options { growth: 0.03 })
+  expect analysis.episodes.size == 145
+  expect analysis.episodes.count(episode => episode.peak_as_read == 70.0) == 39
+
+  level = analysis.level(10.0)
+  expect "{level}".starts_with("10-year level: 91.013 (95% interval 88.234 to 97.705)")
+  expect level.warnings == [:abrupt_ceiling]
+}
