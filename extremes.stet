@@ -467,7 +467,9 @@ fn Analysis.warnings(self, is_far_beyond: Bool) -> List<Warning> {
 spec fn Analysis.are_warnings_due(self, warnings: [Warning], is_far_beyond: Bool) -> Bool {
   warnings.has(:far_beyond_record) == is_far_beyond
     and warnings.has(:unconfirmed_threshold) == (not evidence.holds_up_to_half(@evidence))
-    and warnings.has(:abrupt_ceiling) == (@tail().shape <= -0.5)
+    and warnings.has(:abrupt_ceiling)
+      == (@tail().shape <= -0.5
+        or ties.are_often_highest(@episodes.map(episode => episode.peak_as_read)))
     and warnings.has(:heavy_tail) == (@tail().shape >= 0.5)
     and warnings.has(:coarse_readings)
       == (are_coarse(@episodes.map(episode => episode.peak.value), @tail().scale)

@@ -101,12 +101,33 @@ pub fn are_too_often_idle(peaks: [F64], idle: F64) -> Bool {
   claim result or few_are_at(peaks, idle)
 
   above = peaks.filter(peak => not are_equal(idle, peak, F64.infinity())).min() else idle
-  error = error_around_zero(peaks)
+  are_often_at(peaks, idle, above - idle, error_around_zero(peaks))
+}
+
+// Whether over a tenth of the peaks, and at least three, equal the highest, as when a meter tops
+// out.
+pub fn are_often_highest(peaks: [F64]) -> Bool {
+  claim if peaks.max() is some(top) { result or few_are_at(peaks, top) }
+  claim if result { peaks.max() is some(top) and many_are_near(peaks, top) }
+
+  highest = peaks.max() else return false
+  below = peaks.filter(peak => not are_equal(highest, peak, F64.infinity())).max() else highest
+  are_often_at(peaks, highest, highest - below, error_around_zero(peaks.map(peak => -peak)))
+}
+
+fn are_often_at(peaks: [F64], value: F64, step: F64, zero_error: F64) -> Bool {
+  claim result or few_are_at(peaks, value)
+  claim if result and is_zero_or_a_millionth(zero_error, peaks) { many_are_near(peaks, value) }
+
   count = peaks.count(peak => {
-    peak == idle or are_equal(idle, peak, above - idle) or max(idle.abs(), peak.abs()) <= error
+    peak == value or are_equal(value, peak, step) or max(value.abs(), peak.abs()) <= zero_error
   })
 
   count >= 3 and 10 * count > peaks.size
+}
+
+spec fn is_zero_or_a_millionth(error: F64, peaks: [F64]) -> Bool {
+  error == 0.0 or any peak in peaks { error == 1e-6 * peak.abs() }
 }
 
 // At most a tenth of the peaks, or fewer than three, are exactly this value.
@@ -116,9 +137,23 @@ pub spec fn few_are_at(peaks: [F64], value: F64) -> Bool {
   10 * count <= peaks.size or count < 3
 }
 
+// Over a tenth of the peaks, and at least three, are within a millionth of this value, or else they
+// and it are both a million times smaller than another.
+spec fn many_are_near(peaks: [F64], value: F64) -> Bool {
+  opaque
+  count = peaks.count(peak => {
+    is_within_a_millionth(value, peak)
+      or peaks.any(other => max(value.abs(), peak.abs()) <= 1e-6 * other.abs())
+  })
+
+  10 * count > peaks.size and count >= 3
+}
+
 // How far from zero a value may be by float error alone, as 0.1 + 0.2 - 0.3 is. Zero has no size to
 // judge that by, so this looks for a peak that's a million times the size of the one below.
 fn error_around_zero(peaks: [F64]) -> F64 {
+  claim is_zero_or_a_millionth(result, peaks)
+
   var values = peaks.sorted()
   values.dedup()
 

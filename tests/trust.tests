@@ -3,7 +3,7 @@
 import random
 import ../extremes { Analysis, Options, Problem, Reading, analyze, year }
 import ../src/samples {
-  daily, hour, hourly, metered, pareto_excess, random_excesses, tenths, with_growth,
+  daily, hour, hourly, ideal_excesses, metered, pareto_excess, random_excesses, tenths, with_growth,
 }
 
 // Ten years of peaks that arrive at random, 12 times a year on average.
@@ -306,6 +306,24 @@ test "a threshold is refused just when over a tenth of its peaks, and at least t
   } else {
     expect analyze(readings, 0s, options).episodes.size == loads.size
   }
+}
+
+test "a ceiling is abrupt if over a tenth of the peaks, and at least three, were read at the top" {
+  (count, top_count) = each((12, 2), (12, 3), (29, 3), (30, 3), (200, 1), (200, 20), (200, 21))
+  top = each(0.0, 70.0, -40.0)
+  (error, is_float_error) = each((0.0, true), (1e-13, true), (1e-3, false))
+  growth = each(0.0, 0.03, -0.03)
+  excesses = ideal_excesses(1.0, count)
+  loads = List.filled_by(count, at => {
+    top - if at < top_count { error * F64(at) } else { excesses[0] - excesses[at] }
+  })
+
+  options = Options { growth, thresholds: [top - excesses[0] - 0.5], min_episodes: 3 }
+  analysis = analyze(hourly(loads), 0s, options)
+  is_capped = is_float_error and top_count >= 3 and 10 * top_count > count
+  expect analysis.tail().shape > -0.5
+  expect analysis.level(1.0).warnings.count(warning => warning == :abrupt_ceiling)
+    == if is_capped { 1 } else { 0 }
 }
 
 type StrayCount = Int where 1 <= it <= 150
