@@ -24,6 +24,7 @@ Readings, thresholds and levels are all at today's load, which is that of the la
 16. A limit that a refusal prints is never itself refused, when it's asked about as printed with all else the same.
 17. A capacity in units is a whole number of them, but for float error, and is less than one unit from the capacity without a unit. It always goes up, but stays as it is if the next whole number would overflow.
 18. A level, a chance or a capacity warns of a very heavy tail exactly when the chosen shape is 0.5 or more.
+19. It warns that the peaks stop abruptly exactly when that shape is -0.5 or less, or over a tenth of the chosen peaks as read, and at least three, equal the highest of them but for float error.
 
 ## Other rules
 - A reading that equals the threshold isn't above it.
@@ -37,8 +38,8 @@ Readings, thresholds and levels are all at today's load, which is that of the la
 - If nothing can be chosen and any threshold's verdict is that its episodes run together, the refusal gives that reason, whatever the other verdicts are.
 - A threshold has no fit if more than nine in ten of its peaks are equal, as when idle days count as episodes. It's never chosen, and doesn't count against a lower one.
 - Nor has it a fit if over a tenth of its peaks, and at least three, would be more than 10,000 scales above it. That takes a shape of about 5, or readings that pass the threshold only by float error, as 12 × 0.1 passes 1.2.
-- Peaks that differ only by float error count as equal, for proposing thresholds, for having no fit and for `coarse_readings`. That's by at most a millionth both of their size and of the step to the next value down, or up for the lowest. If there's no other value, their differences are taken as real.
-- Zero has no size to judge float error by. So for idle readings, a peak also equals the lowest reading if both are zero but for float error. That's within a millionth of a peak that's at least a million times the size of the next one down. The two highest values of the peaks don't serve for that, since they may be outliers.
+- Peaks that differ only by float error count as equal, for proposing thresholds, for having no fit and for the warnings. That's by at most a millionth both of their size and of the step to the next value down, or up for the lowest. If there's no other value, their differences are taken as real.
+- Zero has no size to judge float error by. So for idle readings, a peak also equals the lowest reading if both are zero but for float error. That's within a millionth of a peak that's at least a million times the size of the next one down. The two highest values of the peaks don't serve for that, since they may be outliers. The same goes, upside down, for negative readings that top out at zero.
 - Peaks as read are compared with the lowest reading as read, for idle readings, and with the fitted tail's own scale, for `coarse_readings`. They may lie under the threshold, so the step that says whether nearly all are equal is the restated median's height above it.
 - For a period near the shortest, or a chance near the highest, an interval may reach below the threshold. That end extends the tail downward, and is rough.
 - A level that's too large for a float is infinite, and so are both ends of an interval that the peaks can't bound, and any end that the search doesn't find. A lower end that's too large for a float is the largest float.

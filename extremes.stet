@@ -448,13 +448,16 @@ fn Analysis.is_far_beyond(self, years: F64) -> Bool { years > far_beyond * @reco
 fn Analysis.warnings(self, is_far_beyond: Bool) -> List<Warning> {
   claim @are_warnings_due(result, is_far_beyond) and not result.has(:never_reached)
 
+  peaks = @episodes.map(episode => episode.peak.value)
+  as_read = @episodes.map(episode => episode.peak_as_read)
   var warnings = List<Warning>()
   if is_far_beyond { warnings.push(:far_beyond_record) }
   if not @evidence.is_confirmed() { warnings.push(:unconfirmed_threshold) }
-  if @fit.tail.shape <= irregular_shape { warnings.push(:abrupt_ceiling) }
+  if @fit.tail.shape <= irregular_shape or ties.are_often_highest(as_read) {
+    warnings.push(:abrupt_ceiling)
+  }
+
   if @fit.tail.shape >= heavy_shape { warnings.push(:heavy_tail) }
-  peaks = @episodes.map(episode => episode.peak.value)
-  as_read = @episodes.map(episode => episode.peak_as_read)
   if has_coarse_steps(peaks, @fit.tail.scale)
       or (not episodes.are_as_read(@episodes) and has_coarse_steps(as_read, @fit.tail.scale)) {
     warnings.push(:coarse_readings)
