@@ -1,6 +1,6 @@
 import random
 import ./src/samples {
-  daily, drawn_decade, hour, hourly, metered, ideal_excesses, pareto_excess, random_excesses,
+  Draws, daily, drawn_decade, hour, hourly, metered, ideal_excesses, pareto_excess, random_excesses,
   seasonal, tenths, with_growth,
 }
 
@@ -105,8 +105,9 @@ fn refusal(readings: [Reading], quiet_gap: Duration, options: Options = Options 
   "accepted"
 }
 
+const too_few = "no threshold leaves as many episodes as min_episodes: the most was"
+
 test "a record with nothing to fit is refused, with the reason" {
-  too_few = "no threshold leaves as many episodes as min_episodes: the most was"
   expect refusal([], 0s) == "{too_few} 0"
   expect refusal(hourly(ideal_excesses(0.0, 29)), 0s) == "{too_few} 29"
   expect refusal(hourly(ideal_excesses(0.0, 500)), 1h) == "{too_few} 1"
@@ -941,4 +942,27 @@ test "restating doesn't hide a meter that tops out" {
   level = analysis.level(10.0)
   expect "{level}".starts_with("10-year level: 91.013 (95% interval 88.234 to 97.705)")
   expect level.warnings == [:abrupt_ceiling]
+}
+
+// Forty busy spells of three weeks, each nearly level. The true 50-year level is 157.
+fn spells_record(seed: Int) -> List<Reading> {
+  var draws = Draws { state: seed }, loads = List<F64>()
+  for _ in 0..40 {
+    height = 50.0 + 20.0 * draws.exponential()
+    for _ in 0..21 { loads.push(height + draws.uniform()) }
+    loads.grow_by(70, 0.0)
+  }
+
+  daily(loads)
+}
+
+test "forty clear episodes aren't too few, however many local peaks each has" {
+  expect 140.0 <= analyze(spells_record(140), 24h).level(50.0).value <= 220.0
+  for seed in 101..=140 { expect refusal(spells_record(seed), 24h) == "accepted" }
+}
+
+test "a refusal gives the most episodes that any threshold leaves, or any of the caller's" {
+  (thresholds, most): (List<F64>?, Int) = each((none, 59), ([50.0], 40))
+  expect refusal(spells_record(140), 24h, Options { min_episodes: 60, thresholds })
+    == "{too_few} {most}"
 }
