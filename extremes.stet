@@ -186,6 +186,16 @@ pub fn analyze(readings: [Reading], quiet_gap: Duration, options: Options = Opti
     not tried.is_empty() and if options.thresholds is some(given) { evidence.are_at(tried, given) }
   }
 
+  // With no thresholds given, if those tried leave too few episodes, no other leaves more than they
+  // do.
+  claim if fails :no_usable_threshold(tried)
+      and options.thresholds is none
+      and tried.all(trial => trial.outcome is :too_few_episodes) {
+    every threshold: F64 {
+      if threshold.is_finite() { leaves_no_more(threshold, tried, restated, quiet_gap) }
+    }
+  }
+
   var in_order = restate(readings, options.growth)
   check_input(in_order, quiet_gap, options)
   least = in_order.min_by(reading => reading.value) else fail :no_usable_threshold([])
@@ -267,6 +277,20 @@ spec fn is_true_of(
   any found: List<Episode> {
     episodes.are_those_above(found, readings, trial.threshold, quiet_gap)
       and describes(trial, found, length, idle, min_episodes)
+  }
+}
+
+// The threshold leaves no episodes, or no more than one of the trials does.
+spec fn leaves_no_more(
+  threshold: F64,
+  trials: [Trial],
+  readings: [Restated],
+  quiet_gap: Duration,
+) -> Bool {
+  opaque
+  any found: List<Episode> {
+    episodes.are_those_above(found, readings, threshold, quiet_gap)
+      and (found.is_empty() or any trial in trials { found.size <= trial.episode_count })
   }
 }
 

@@ -966,3 +966,32 @@ test "a refusal gives the most episodes that any threshold leaves, or any of the
   expect refusal(spells_record(140), 24h, Options { min_episodes: 60, thresholds })
     == "{too_few} {most}"
 }
+
+test "a refusal for too few episodes is true of every threshold" (seed: u64) {
+  var rng = random.new(seed), readings = List<Reading>(), elapsed = 0, height = 0
+  for _ in 0..150 {
+    elapsed += rng.below(3)
+    if rng.chance(0.15) { height = 10 * rng.below(8) - 30 }
+    readings.push(Reading { time: hour(elapsed), value: F64(height + rng.below(4)) })
+  }
+
+  gap = 1h * rng.below(5)
+  rate = each(0.0, 0.5)
+  restated = restate(readings, rate)
+
+  // The count can only change at a reading.
+  var most = 0
+  for threshold in [-99.0] + restated.map(reading => reading.value) {
+    most = max(most, episodes.above(restated, threshold, gap).size)
+  }
+
+  rng.shuffle(edit readings)
+  for min_episodes in [3, max(3, most), max(3, most + 1)] {
+    text = refusal(readings, gap, Options { min_episodes, growth: rate })
+    if most < min_episodes {
+      expect text == "{too_few} {most}"
+    } else {
+      expect not text.starts_with(too_few)
+    }
+  }
+}
