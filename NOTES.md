@@ -1,7 +1,7 @@
 # Notes
 
 ## Open questions
-None.
+- Should thresholds be proposed differently for long, nearly level episodes? One that cuts through such an episode splits it into many, and may leave enough only for that reason. Of 200 records of 40 three-week spells, about a fifth get a level many times too high that way, with the warning of a very heavy tail. Only their refusal was asked to change, so those answers stand.
 
 ## Rules that must always hold
 Readings, thresholds and levels are all at today's load, which is that of the latest reading. So is a capacity, once it's divided by a month's factor.
@@ -25,6 +25,7 @@ Readings, thresholds and levels are all at today's load, which is that of the la
 17. A capacity in units is a whole number of them, but for float error, and is less than one unit from the capacity without a unit. It always goes up, but stays as it is if the next whole number would overflow.
 18. A level, a chance or a capacity warns of a very heavy tail exactly when the chosen shape is 0.5 or more.
 19. It warns that the peaks stop abruptly exactly when that shape is -0.5 or less, or over a tenth of the chosen peaks as read, and at least three, equal the highest of them but for float error.
+20. A refusal for too few episodes is true of every finite threshold, or of all the caller's, and gives the most episodes that any of those leaves.
 
 ## Other rules
 - A reading that equals the threshold isn't above it.
@@ -34,6 +35,7 @@ Readings, thresholds and levels are all at today's load, which is that of the la
 - A year is 365.25 days.
 - Proposed thresholds lie halfway between neighboring local peaks, and leave from half of those down to `min_episodes`. A short record starts at four times `min_episodes`, or at all of them. A local peak is a reading that's the highest within a quiet gap on each side.
 - If one bunch of local peaks lies within another, the wider counts. The gap under the lowest local peak reaches down to the record's lowest reading, but a threshold there borrows half of the gap above the bunch.
+- If none of those leaves enough episodes, and another threshold leaves more than they do, one more is tried. It's in the widest gap between readings that leaves enough, or else the most, and as near as it can be to half a step under its episodes' lowest peak.
 - A threshold gets the first verdict that applies: too few episodes, episodes run together, no fit.
 - If nothing can be chosen and any threshold's verdict is that its episodes run together, the refusal gives that reason, whatever the other verdicts are.
 - A threshold has no fit if more than nine in ten of its peaks are equal, as when idle days count as episodes. It's never chosen, and doesn't count against a lower one.

@@ -52,7 +52,7 @@ pub data Options {
   // parameters are fitted.
   min_episodes: Int = 30,
 
-  // The thresholds to try, in any order. By default, up to 20 are picked from the readings.
+  // The thresholds to try, in any order. By default, up to 21 are picked from the readings.
   thresholds: List<F64>? = none,
 
   // How long the record was kept. By default, that's from the first reading to the last. Set it if

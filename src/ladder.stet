@@ -4,6 +4,7 @@
 // often those were taken: the top 1% of readings by the minute may all be from a handful of
 // episodes.
 
+import ./counts
 import ./episodes { Restated }
 import ./ties
 
@@ -15,10 +16,42 @@ const min_bunch_size = 10
 // As a share of the gaps beside it. At 1, float error could make a bunch of two of a meter's steps.
 const max_bunch_width = 0.8
 
+// Returns the rungs. If none leaves enough episodes, it adds a threshold that does, or else one
+// that leaves the most. Rungs can all lie too high, since a long episode has many local peaks.
+pub fn thresholds(readings: [Restated], quiet_gap: Duration, min_episodes: Int) -> List<F64> {
+  proved require episodes.is_in_time_order(readings)
+  proved require every reading in readings { reading.value.is_finite() }
+  require min_episodes >= 1
+
+  claim result.is_empty() == readings.is_empty()
+  claim every threshold in result { not threshold.is_nan() }
+
+  var proposed = rungs(readings, quiet_gap, min_episodes), most = 0
+  for threshold in proposed {
+    most = max(most, episodes.above(readings, threshold, quiet_gap).size)
+    if most >= min_episodes { return proposed }
+  }
+
+  if counts.widest_span(readings, quiet_gap, min_episodes) is some(span)
+      and span.episode_count > most {
+    proposed.push(threshold_in(span, readings, quiet_gap))
+  }
+
+  proposed
+}
+
+// The span's nearest threshold to where a rung would go under the peaks of its episodes.
+fn threshold_in(span: counts.Span, readings: [Restated], quiet_gap: Duration) -> F64 {
+  found = episodes.above(readings, span.low, quiet_gap)
+  peaks = ties.sorted_and_tied(found.map(episode => episode.peak.value))
+  rung = threshold_under(bunch_around(0, peaks, span.low), peaks)
+  rung.clamp(span.low, span.high.nextafter(span.low))
+}
+
 // Returns thresholds that leave from half of the local peaks down to `min_episodes` of them, in
 // steps of equal ratio. A short record starts lower, to have room to see the shape steady. Tied or
 // bunched peaks give the same threshold more than once.
-pub fn thresholds(readings: [Restated], quiet_gap: Duration, min_episodes: Int) -> List<F64> {
+fn rungs(readings: [Restated], quiet_gap: Duration, min_episodes: Int) -> List<F64> {
   proved require episodes.is_in_time_order(readings)
   proved require every reading in readings { reading.value.is_finite() }
   require min_episodes >= 1
