@@ -995,3 +995,26 @@ test "a refusal for too few episodes is true of every threshold" (seed: u64) {
     }
   }
 }
+
+test "a capacity in units is printed with all of its unit's decimal places" {
+  (unit, numbers) = each(
+    (0.25, "10621.25 (95% interval 10017.75 to 12172.00)"),
+    (2.5, "10622.5 (95% interval 10017.5 to 12172.5)"),
+    (0.1, "10621.1 (95% interval 10017.7 to 12171.9)"),
+    (25.0, "10625 (95% interval 10000 to 12175)"),
+  )
+
+  analysis = analyze(drawn_decade(11, (_, draw) => 100.0 * (60.0 + 5.0 * draw)), 72h)
+  expect "{analysis.capacity_for(0.05, 10, unit: unit)}".contains(": {numbers}")
+}
+
+test "or in full, if those would take it past 15 figures" {
+  analysis = grown_analysis()
+  expect "{analysis.capacity_for(0.1, 10, unit: 0.125)}".ends_with(
+    ": 174.375 (95% interval 172.250 to 180.750)"
+  )
+
+  capacity = analysis.capacity_for(0.1, 10, unit: 1e-300)
+  (value, low, high) = with_ends(capacity)
+  expect "{capacity}".ends_with(": {value} (95% interval {low} to {high})")
+}
