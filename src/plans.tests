@@ -1,3 +1,5 @@
+import ./units
+
 test "a chance reads as percentages, with enough figures to tell it from its ends" {
   chance = Chance {
     capacity: 174.5,
@@ -36,4 +38,38 @@ test "a unit reads in full" {
   exact = Capacity { chance: 0.1, horizon: 3, value: 2.0, confidence: 0.9, interval, warnings: [] }
   capacity = Capacity { ..exact, unit }
   expect "{capacity}".starts_with("3-year capacity for a 10% chance, in units of {expected}: ")
+}
+
+type Digits = Int where 1 <= it <= 9_999
+type Exponent = Int where -20 <= it <= 18
+
+test "a capacity in units and its ends read back as their values, but for float error" (
+  load_digits: Digits,
+  unit_digits: Digits,
+  exponent: Exponent,
+) {
+  load = each(-1.0, 1.0) * F64.from_decimal(load_digits, exponent) / 7.0
+  divisor = each(1.0, 3.0, 1024.0)
+  for finer in -2..=20 {
+    unit = F64.from_decimal(unit_digits, exponent - finer) / divisor
+    value = units.round_up(load, unit)
+    low = units.round_down(load - load.abs() / 9.0, unit)
+    high = units.round_up(load + load.abs() * 9.0, unit)
+    interval = Interval { low, high }
+    capacity = Capacity {
+      chance: 0.1,
+      horizon: 3,
+      value,
+      confidence: 0.9,
+      interval,
+      warnings: [],
+      unit,
+    }
+
+    text = "{capacity}"
+    printed = text.trim_suffix(")").words().filter_map(word => word.to_float())
+    for at, number in [value, low, high] {
+      expect printed[at].is_near(number, 1e-15 * number.abs())
+    }
+  }
 }
