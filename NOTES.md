@@ -26,6 +26,7 @@ Readings, thresholds and levels are all at today's load, which is that of the la
 18. A level, a chance or a capacity warns of a very heavy tail exactly when the chosen shape is 0.5 or more.
 19. It warns that the peaks stop abruptly exactly when that shape is -0.5 or less, or over a tenth of the chosen peaks as read, and at least three, equal the highest of them but for float error.
 20. A refusal for too few episodes is true of every finite threshold, or of all the caller's, and gives the most episodes that any of those leaves.
+21. A printed capacity in units reads back as its value, but for float error.
 
 ## Other rules
 - A reading that equals the threshold isn't above it.
@@ -52,5 +53,5 @@ Readings, thresholds and levels are all at today's load, which is that of the la
 - Only the chance for a capacity warns that the tail never reaches it. The capacity for a chance never does.
 - An invalid number is refused before a capacity that's too low or a chance that's too high. The refusal of a chance gives the highest as a share, in its text too.
 - An answer's text gives the capacity that was asked about in full. It gives the chance that was asked for as a percentage to ten places, or in full if those would misstate it.
-- A number whose size is under 1e-15, or 1e16 or more, is printed in full. A limit whose last digit is moved keeps its decimal places, so 99.999 goes up to 100.000.
+- A number whose size is under 1e-15, or 1e16 or more, is printed in full, with or without a unit. A limit whose last digit is moved keeps its decimal places, so 99.999 goes up to 100.000.
 - Two printed numbers that differ only in trailing zeros, as 100.000 and 100.00 do, don't count as reading differently.

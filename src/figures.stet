@@ -22,6 +22,31 @@ fn decimal_places(number: F64, figures: Figures) -> Int? {
   max(figures - 1 - magnitude, 0)
 }
 
+// Writes a whole number of units, with the unit's decimal places if `number_text` would give fewer.
+pub fn multiple_text(number: F64, unit: F64, figures: Figures = usual_figures) -> Text {
+  usual_places = decimal_places(number, figures) else return "{number}"
+  (_, exponent) = unit.decimal_digits() else return number.to_fixed(usual_places)
+  if -exponent <= usual_places { return number.to_fixed(usual_places) }
+
+  // A float only holds 15 figures for sure.
+  if number.abs() < F64.from_decimal(1, 15 + exponent) {
+    number.to_fixed(-exponent)
+  } else {
+    "{number}"
+  }
+}
+
+test multiple_text {
+  174.5, 0.5            => "174.50"
+  -10621.0, 0.25        => "-10621.00"
+  9999999999999.5, 0.25 => "9999999999999.50"
+  1e13, 0.25            => "10000000000000"
+  2.0 / 3.0, 1.0 / 3.0  => "0.6666666666666666"
+  0.0, 0.25             => "0"
+  3e-20, 1e-21          => "3e-20"
+  F64.infinity(), 0.25  => "Infinity"
+}
+
 // Which end of the allowed numbers a limit is.
 pub type End = lowest | highest
 

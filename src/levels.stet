@@ -1,6 +1,6 @@
 // What a caller gets when it asks for a level, and how that reads.
 
-import ./figures { figures_to_tell_apart, number_text }
+import ./figures { figures_to_tell_apart, multiple_text, number_text }
 import ./likelihood { Interval }
 
 // `value` is passed by one episode in `years`, on average. Its text includes its warnings.
@@ -41,18 +41,29 @@ pub Level is Shown {
   }
 }
 
-// An estimate, followed by its interval and its warnings. `unit` follows each of the three numbers.
+// An estimate, followed by its interval and its warnings. `suffix` follows each of the three
+// numbers, and `unit` is what they're whole numbers of.
 pub fn estimate_text(
   value: F64,
   interval: Interval,
   confidence: F64,
   warnings: [Warning],
-  unit: Str = "",
+  suffix: Str = "",
+  unit: F64? = none,
 ) -> Text {
   percent = (confidence * 100.0).round_to(10)
   numbers = [interval.low, value, interval.high]
   figures = figures_to_tell_apart(numbers)
-  texts = numbers.map(number => number_text(number, figures) + unit)
+  texts = numbers.map(number => {
+    digits = if unit is some(size) {
+      multiple_text(number, size, figures)
+    } else {
+      number_text(number, figures)
+    }
+
+    digits + suffix
+  })
+
   var line = "{texts[1]} ({percent}% interval {texts[0]} to {texts[2]})"
   for warning in warnings { line.add("; warning: {warning}") }
   line

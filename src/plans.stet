@@ -17,7 +17,7 @@ pub data Chance {
 pub Chance is Shown {
   fn text(self) -> Text {
     percents = Interval { low: 100.0 * @interval.low, high: 100.0 * @interval.high }
-    estimate = estimate_text(100.0 * @value, percents, @confidence, @warnings, unit: "%")
+    estimate = estimate_text(100.0 * @value, percents, @confidence, @warnings, suffix: "%")
     "{@horizon}-year chance of passing {@capacity}: {estimate}"
   }
 }
@@ -37,7 +37,7 @@ pub data Capacity {
 
 pub Capacity is Shown {
   fn text(self) -> Text {
-    estimate = estimate_text(@value, @interval, @confidence, @warnings)
+    estimate = estimate_text(@value, @interval, @confidence, @warnings, unit: @unit)
     units = if @unit is some(unit) { ", in units of {unit}" } else { "" }
     "{@horizon}-year capacity for a {as_percent(@chance)}% chance{units}: {estimate}"
   }
