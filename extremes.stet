@@ -198,6 +198,12 @@ pub fn analyze(readings: [Reading], quiet_gap: Duration, options: Options = Opti
 
   var in_order = restate(readings, options.growth)
   check_input(in_order, quiet_gap, options)
+  prove every threshold: F64 {
+    if restated.is_empty() { leaves_no_more(threshold, [], restated, quiet_gap) }
+  } by {
+    prove episodes.are_those_above([], restated, threshold, quiet_gap)
+  }
+
   least = in_order.min_by(reading => reading.value) else fail :no_usable_threshold([])
   least_read = in_order.min_by(reading => reading.as_read) else panic("there's a reading")
   lowest = Idle { restated: least.value, as_read: least_read.as_read }
@@ -218,6 +224,16 @@ pub fn analyze(readings: [Reading], quiet_gap: Duration, options: Options = Opti
     order_keeps_a_trial_true(
       trial, in_order, restated, quiet_gap, length, idle, options.min_episodes,
     )
+  }
+
+  prove every threshold: F64 {
+    if options.thresholds is none
+        and trials.all(trial => trial.outcome is :too_few_episodes)
+        and threshold.is_finite() {
+      leaves_no_more(threshold, trials, restated, quiet_gap)
+    }
+  } by {
+    counts_are_of_episodes(threshold, trials, in_order, restated, quiet_gap)
   }
 
   weighed = evidence.weigh(trials) else fail :no_usable_threshold(trials)
@@ -664,10 +680,16 @@ fn thresholds_to_try(in_order: [Restated], quiet_gap: Duration, options: Options
       and (every threshold in result { given.has(threshold) })
   }
 
+  claim if options.thresholds is none {
+    ladder.leave_enough_or_the_most(result, in_order, quiet_gap, options.min_episodes)
+  }
+
   var thresholds =
     options.thresholds else ladder.thresholds(in_order, quiet_gap, options.min_episodes)
+  spec proposed = thresholds
   thresholds.sort()
   thresholds.dedup()
+  proof ladder.order_is_ignored(proposed, thresholds, in_order, quiet_gap, options.min_episodes)
   thresholds
 }
 
@@ -682,6 +704,8 @@ fn try_threshold(
   proved require episodes.is_in_time_order(in_order)
 
   claim identical(result.threshold, threshold)
+  claim result.episode_count == episodes.count_above(in_order, threshold, quiet_gap)
+  claim (result.outcome is :too_few_episodes) == (result.episode_count < min_episodes)
   claim is_true_of(result, in_order, quiet_gap, record_length, idle, min_episodes)
 
   // `analyze` finds the chosen threshold's episodes again, and relies on these facts about them.
@@ -753,4 +777,30 @@ proof fn order_keeps_a_trial_true(
   } by {
     episodes.order_is_ignored(found, in_order, readings, trial.threshold, quiet_gap)
   }
+}
+
+proof fn counts_are_of_episodes(
+  threshold: F64,
+  trials: [Trial],
+  in_order: List<Restated>,
+  readings: [Restated],
+  quiet_gap: Duration,
+) {
+  spec count = episodes.count_above(in_order, threshold, quiet_gap)
+
+  require is_permutation(in_order, readings)
+    and episodes.is_in_time_order(in_order)
+    and quiet_gap >= 0s
+  require in_order.size <= 1 << 48
+  require count == 0 or any trial in trials { count <= trial.episode_count }
+
+  claim leaves_no_more(threshold, trials, readings, quiet_gap)
+
+  episodes.order_is_ignored(
+    episodes.above(in_order, threshold, quiet_gap),
+    in_order,
+    readings,
+    threshold,
+    quiet_gap,
+  )
 }

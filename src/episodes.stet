@@ -26,6 +26,7 @@ pub fn above(readings: [Restated], threshold: F64, quiet_gap: Duration) -> List<
   require quiet_gap >= 0s
 
   claim are_those_above(result, readings, threshold, quiet_gap)
+  claim result.size == count_above(readings, threshold, quiet_gap)
 
   var found = List<Episode>()
   for at, reading in readings {
@@ -44,6 +45,16 @@ pub fn above(readings: [Restated], threshold: F64, quiet_gap: Duration) -> List<
 
     // A reading only joins an episode if it closely follows the one at that episode's end.
     invariant every episode in found { is_unbroken(episode, readings, threshold, quiet_gap) }
+
+    // The last episode ends at the last high reading so far, so a new one starts just if that's
+    // far.
+    invariant if found.last() is some(latest) {
+      any seen in 0..at {
+        readings[seen].value > threshold and readings[seen].time == latest.end
+      }
+    }
+
+    invariant found.size == count_above(readings[..at], threshold, quiet_gap)
 
     if not (reading.value > threshold) { continue }
     peak = Reading { time: reading.time, value: reading.value }
@@ -106,6 +117,28 @@ pub spec fn are_those_above(
       is_made_from(episode, readings, threshold)
         and is_unbroken(episode, readings, threshold, quiet_gap)
     }
+}
+
+// How many episodes readings in time order have above the threshold.
+pub spec fn count_above(readings: [Restated], threshold: F64, quiet_gap: Duration) -> Int {
+  claim result >= 0
+  claim result == 0 or any reading in readings { reading.value > threshold }
+
+  last = readings.last() else return 0
+  before = readings[..readings.size - 1]
+  count_above(before, threshold, quiet_gap) + Int(starts_one(last, before, threshold, quiet_gap))
+}
+
+// The reading is above the threshold, and none in the quiet gap before it is.
+pub spec fn starts_one(
+  reading: Restated,
+  before: [Restated],
+  threshold: F64,
+  quiet_gap: Duration,
+) -> Bool {
+  reading.value > threshold and every earlier in before {
+    if earlier.value > threshold { reading.time - earlier.time > quiet_gap }
+  }
 }
 
 // The reading falls within the episode, and is no higher than its peak.
@@ -180,5 +213,20 @@ pub proof fn peaks_are_finite(
 
   claim every episode in episodes {
     episode.peak.value.is_finite() and episode.peak_as_read.is_finite()
+  }
+}
+
+pub proof fn only_a_reading_changes_the_count(
+  readings: [Restated],
+  one: F64,
+  other: F64,
+  quiet_gap: Duration,
+) {
+  require every reading in readings { (reading.value > one) == (reading.value > other) }
+
+  claim count_above(readings, one, quiet_gap) == count_above(readings, other, quiet_gap)
+
+  if not readings.is_empty() {
+    only_a_reading_changes_the_count(readings[..readings.size - 1], one, other, quiet_gap)
   }
 }

@@ -5,7 +5,7 @@
 // episodes.
 
 import ./counts
-import ./episodes { Restated }
+import ./episodes { Restated, count_above }
 import ./ties
 
 const rung_count = 20
@@ -25,9 +25,12 @@ pub fn thresholds(readings: [Restated], quiet_gap: Duration, min_episodes: Int) 
 
   claim result.is_empty() == readings.is_empty()
   claim every threshold in result { not threshold.is_nan() }
+  claim leave_enough_or_the_most(result, readings, quiet_gap, min_episodes)
 
   var proposed = rungs(readings, quiet_gap, min_episodes), most = 0
   for threshold in proposed {
+    invariant most == 0 or any rung in proposed { count_above(readings, rung, quiet_gap) == most }
+
     most = max(most, episodes.above(readings, threshold, quiet_gap).size)
     if most >= min_episodes { return proposed }
   }
@@ -40,8 +43,30 @@ pub fn thresholds(readings: [Restated], quiet_gap: Duration, min_episodes: Int) 
   proposed
 }
 
+// One of these leaves enough episodes, or else as many as any finite threshold does.
+pub spec fn leave_enough_or_the_most(
+  proposed: [F64],
+  readings: [Restated],
+  quiet_gap: Duration,
+  enough: Int,
+) -> Bool {
+  opaque
+  every other: F64 {
+    wanted = min(count_above(readings, other, quiet_gap), enough)
+    if other.is_finite() and wanted > 0 {
+      any threshold in proposed { count_above(readings, threshold, quiet_gap) >= wanted }
+    }
+  }
+}
+
 // The span's nearest threshold to where a rung would go under the peaks of its episodes.
 fn threshold_in(span: counts.Span, readings: [Restated], quiet_gap: Duration) -> F64 {
+  proved require episodes.is_in_time_order(readings)
+  proved require every reading in readings { reading.value.is_finite() }
+  proved require span.low.is_finite() and span.high.is_finite() and span.low < span.high
+
+  claim span.low <= result < span.high
+
   found = episodes.above(readings, span.low, quiet_gap)
   peaks = ties.sorted_and_tied(found.map(episode => episode.peak.value))
   rung = threshold_under(bunch_around(0, peaks, span.low), peaks)
@@ -154,4 +179,29 @@ fn threshold_under(bunch: Bunch, sorted_peaks: [F64]) -> F64 {
   half_step = if below is some(next) { low / 2.0 - next / 2.0 } else { above / 2.0 - high / 2.0 }
   halfway = low - half_step
   if halfway.is_finite() and halfway < low { halfway } else { low.nextafter(-F64.max_value()) }
+}
+
+pub proof fn order_is_ignored(
+  proposed: [F64],
+  tidied: [F64],
+  readings: [Restated],
+  quiet_gap: Duration,
+  enough: Int,
+) {
+  require every threshold in proposed { tidied.has(threshold) }
+
+  claim if leave_enough_or_the_most(proposed, readings, quiet_gap, enough) {
+    leave_enough_or_the_most(tidied, readings, quiet_gap, enough)
+  }
+
+  // A 0 may have been dropped for a -0.
+  prove every one in proposed {
+    every other in tidied {
+      if one == other {
+        count_above(readings, one, quiet_gap) == count_above(readings, other, quiet_gap)
+      }
+    }
+  } by {
+    episodes.only_a_reading_changes_the_count(readings, one, other, quiet_gap)
+  }
 }
