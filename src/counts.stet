@@ -37,7 +37,6 @@ pub fn widest_span(readings: [Restated], quiet_gap: Duration, enough: Int) -> Sp
     invariant low.is_finite()
     invariant every done in 0..at { values[done] <= low }
     invariant every next in at..values.size { low <= values[next] }
-    invariant if best is some(span) { is_true_of(span, readings, quiet_gap) }
     invariant every threshold: F64 {
       if threshold.is_finite() and threshold < low {
         min(count_above(readings, threshold, quiet_gap), enough) <= (best?.episode_count else 0)

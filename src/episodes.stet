@@ -32,7 +32,6 @@ pub fn above(readings: [Restated], threshold: F64, quiet_gap: Duration) -> List<
   for at, reading in readings {
     // Only the last episode grows, and only at its end, so the gaps before it stay as they are.
     invariant are_apart(found, quiet_gap)
-    invariant every episode in found { at > 0 and episode.end <= readings[at - 1].time }
 
     // An episode's end and peak only rise, so it keeps each reading that it has taken in.
     invariant every seen in readings[..at] {

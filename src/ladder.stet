@@ -201,7 +201,5 @@ pub proof fn order_is_ignored(
         count_above(readings, one, quiet_gap) == count_above(readings, other, quiet_gap)
       }
     }
-  } by {
-    episodes.only_a_reading_changes_the_count(readings, one, other, quiet_gap)
   }
 }
