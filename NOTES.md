@@ -36,7 +36,7 @@ Readings, thresholds and levels are all at today's load, which is that of the la
 - A year is 365.25 days.
 - Proposed thresholds lie halfway between neighboring local peaks, and leave from half of those down to `min_episodes`. A short record starts at four times `min_episodes`, or at all of them. A local peak is a reading that's the highest within a quiet gap on each side.
 - If one bunch of local peaks lies within another, the wider counts. The gap under the lowest local peak reaches down to the record's lowest reading, but a threshold there borrows half of the gap above the bunch.
-- If none of those leaves enough episodes, and another threshold leaves more than they do, one more is tried. It's in the widest gap between readings that leaves enough, or else the most, and as near as it can be to half a step under its episodes' lowest peak.
+- If no threshold among the local peaks leaves enough episodes, and another leaves more than they do, one more is tried. It's in the widest gap between readings that leaves enough, or else the most, and as near as it can be to half a step under its episodes' lowest peak.
 - A threshold gets the first verdict that applies: too few episodes, episodes run together, no fit.
 - If nothing can be chosen and any threshold's verdict is that its episodes run together, the refusal gives that reason, whatever the other verdicts are.
 - A threshold has no fit if more than nine in ten of its peaks are equal, as when idle days count as episodes. It's never chosen, and doesn't count against a lower one.
