@@ -3,8 +3,10 @@ import ./src/samples {
   Draws, daily, drawn_decade, hour, hourly, metered, ideal_excesses, pareto_excess, random_excesses,
   seasonal, tenths, with_growth,
 }
-
-const ten_years = Options { record_length: year * 10 }
+import ./tests/records {
+  five_peaks, flat_analysis, flat_record, grown_analysis, grown_record, heavy_analysis,
+  heavy_record, ideal_decade, ideal_record, rounded_record, ten_years,
+}
 
 // Each peak becomes a storm of seven hourly readings, with a dip in it and a calm after it.
 fn storms(peaks: [F64]) -> List<Reading> {
@@ -217,10 +219,6 @@ test "bad input is refused" {
   expect analyze(readings, 0s, Options { record_length: 0s }) fails :invalid_record_length
 }
 
-fn ideal_decade(shape: F64, count: Size) -> Analysis {
-  analyze(hourly(ideal_excesses(shape, count)), 0s, ten_years)
-}
-
 test "a level is close to the true one, and more confidence widens its interval" {
   shape = each(-0.3, 0.0, 0.2)
   analysis = ideal_decade(shape, 1000)
@@ -305,13 +303,6 @@ test "a level that can't be given is refused" {
   expect analysis.level(0.24, 95.0) fails :invalid_confidence
 }
 
-// Ten years of readings that are all above 100, ten days apart.
-fn heavy_record() -> List<Reading> {
-  List.filled_by(365, at => {
-    Reading { time: hour(240 * at), value: 80.0 + 20.0 * (365.0 / (F64(at) + 0.5)).sqrt() }
-  })
-}
-
 test "a capacity under the threshold, or that's not a number, is refused" {
   tail = analyze(heavy_record(), 72h).tail()
   expect tail.threshold.to_fixed(2) == "108.25"
@@ -329,7 +320,7 @@ test "a capacity under the threshold, or that's not a number, is refused" {
 test "a capacity from the threshold up has a return period" {
   expect analyze(heavy_record(), 72h).tail().return_period(200.0).to_fixed(4) == "0.9971"
 
-  tail = analyze(heavy_record(), 72h, Options { thresholds: [110.0] }).tail()
+  tail = heavy_analysis().tail()
   expect tail.return_period(110.0).to_fixed(6) == "0.061517"
   expect tail.return_period(109.999) fails :under_threshold(_)
 }
@@ -431,17 +422,11 @@ test "readings near 50000 get enough figures to tell levels and thresholds apart
 }
 
 test "a bare level is refused for too short a period, or an invalid one" {
-  tail = analyze(heavy_record(), 72h, Options { thresholds: [110.0] }).tail()
+  tail = heavy_analysis().tail()
   expect tail.bare_level(1.0).to_fixed(2) == "200.12"
   expect tail.bare_level(0.062).to_fixed(2) == "110.12"
   expect tail.bare_level(0.06) fails :too_common(shortest) and shortest.to_fixed(6) == "0.061517"
   expect tail.bare_level(each(0.0, -1.0, F64.nan(), F64.infinity())) fails :invalid_years
-}
-
-fn five_peaks() -> Analysis {
-  values = [1.0, 2.0, 4.0, 6.0, 15.0]
-  readings = List.filled_by(5, at => Reading { time: hour(2400 * at), value: values[at] })
-  analyze(readings, 72h, Options { ..ten_years, thresholds: [0.0], min_episodes: 3 })
 }
 
 test "an interval takes in the plausible tails around a lesser summit of the likelihood" {
@@ -449,9 +434,6 @@ test "an interval takes in the plausible tails around a lesser summit of the lik
     "50-year level: 14.400 (10% interval 14.365 to 15.809)"
   )
 }
-
-fn grown_record() -> List<Reading> { with_growth(seasonal(11, 3653), 0.03) }
-fn grown_analysis() -> Analysis { analyze(grown_record(), 72h, Options { growth: 0.03 }) }
 
 test "a record that grew is fitted at today's load" {
   analysis = grown_analysis()
@@ -530,13 +512,6 @@ test "restating doesn't hide equal peaks, even if they were read under the thres
   expect trial.episode_count == 100 and (trial.outcome is :fitted(_)) == is_fitted
 }
 
-// Ten years of exponential readings, ten days apart, rounded to whole numbers.
-fn rounded_record() -> List<Reading> {
-  List.filled_by(365, at => {
-    Reading { time: hour(240 * at), value: (365.0 / (F64(at) + 0.5)).ln().round() }
-  })
-}
-
 test "restating doesn't hide coarse rounding" {
   level = analyze(rounded_record(), 72h, Options { growth: 0.001, thresholds: [0.5] }).level(10.0)
   expect level.value.to_fixed(4) == "5.5666" and level.warnings.has(:coarse_readings)
@@ -593,10 +568,6 @@ test "a capacity that falls under the threshold is refused, with the year and th
   }
 
   panic("the capacity got a figure")
-}
-
-fn heavy_analysis() -> Analysis {
-  analyze(heavy_record(), 72h, Options { thresholds: [110.0] })
 }
 
 test "a heavy tail's chances rise with future growth, and carry a level's warnings" {
@@ -714,15 +685,6 @@ test "both answers carry the warnings of an abrupt ceiling and of coarse reading
   expect capacity.warnings.has(warning) and capacity.warnings == analysis.level(1.0).warnings
   expect analysis.chance_of_passing(capacity.value, 1).warnings == capacity.warnings
 }
-
-// Ten years of readings, ten days apart, that vary by less than a year's fast growth.
-fn flat_record() -> List<Reading> {
-  List.filled_by(365, at => {
-    Reading { time: hour(240 * at), value: 100.0 + 2.0 * (365.0 / (F64(at) + 0.5)).ln() }
-  })
-}
-
-fn flat_analysis() -> Analysis { analyze(flat_record(), 72h, Options { thresholds: [101.0] }) }
 
 test "a capacity for a flat load allows for the growth within each year" {
   (future_growth, horizon, figures) = each(
@@ -900,10 +862,7 @@ test "a level that rare surges make many times too high says that it may be" {
 }
 
 test "every kind of answer warns of a very heavy tail" {
-  readings = List.filled_by(365, at => {
-    Reading { time: hour(240 * at), value: 80.0 + 20.0 * (365.0 / (F64(at) + 0.5)).pow(0.55) }
-  })
-
+  readings = ideal_record(rarity => 80.0 + 20.0 * rarity.pow(0.55))
   analysis = analyze(readings, 72h, Options { thresholds: [110.0] })
   expect analysis.tail().shape.to_fixed(3) == "0.545"
 

@@ -1,3 +1,5 @@
+import ./samples { Percent, Tenths }
+
 // One episode a year passes 100, and one in (1 + x / 20)² passes it by more than x.
 const heavy = Tail { threshold: 100.0, scale: 10.0, shape: 0.5, episodes_per_year: 1.0 }
 
@@ -51,8 +53,6 @@ test "the lowest capacity that a refusal gives is answered, and the float below 
 }
 
 type Horizon = Int where 1 <= it <= 99
-type Percent = Int where -50 <= it <= 100
-type Tenths = Int where -10 <= it <= 30
 
 test "a higher capacity or a shorter horizon never has a higher chance" (
   horizon: Horizon,

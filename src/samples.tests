@@ -5,6 +5,12 @@ import random
 import ./episodes { Reading, Restated }
 import ./growth { restate }
 
+// Any valid growth.
+pub type Percent = Int where -50 <= it <= 100
+
+// A shape from -1 to 3.
+pub type Tenths = Int where -10 <= it <= 30
+
 // The excess that a generalized Pareto peak of scale 1 passes with this probability.
 pub fn pareto_excess(shape: F64, probability: F64) -> F64 {
   if shape == 0.0 { -probability.ln() } else { (probability.pow(-shape) - 1.0) / shape }

@@ -1,3 +1,5 @@
+import ./samples { Tenths }
+
 fn with_shape(shape: F64) -> Tail {
   Tail { threshold: 30.0, scale: 7.0, shape, episodes_per_year: 3.0 }
 }
@@ -42,8 +44,6 @@ test "a level that fits in a float is found, even if its distance from the thres
   low_threshold = Tail { threshold: -1e308, scale: 1e307, shape: 1.0, episodes_per_year: 1.0 }
   expect (low_threshold.bare_level(21.0) / 1e308).is_near(1.0, 1e-9)
 }
-
-type Tenths = Int where -10 <= it <= 30
 
 test "a higher capacity is never passed more often than a lower one" (
   shape_tenths: Tenths,

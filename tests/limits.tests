@@ -1,6 +1,7 @@
 // Types back the limit that each refusal prints, which has to be answered.
 
 import ../src/outlook { Outlook }
+import ../src/samples { Percent }
 import ../src/tail { Tail }
 
 // The limit is the last number in a refusal.
@@ -13,7 +14,6 @@ fn typed_back(refusal: Str) -> F64 {
 type Digits = Int where -9_999_999 <= it <= 9_999_999
 type Exponent = Int where -25 <= it <= 18
 type Horizon = Int where 1 <= it <= 100
-type Percent = Int where -50 <= it <= 100
 
 const usual = Tail { threshold: 100.0, scale: 10.0, shape: -0.2, episodes_per_year: 1.0 }
 

@@ -3,7 +3,8 @@
 import random
 import ../extremes { Analysis, Options, Problem, Reading, analyze, year }
 import ../src/samples {
-  daily, hour, hourly, ideal_excesses, metered, pareto_excess, random_excesses, tenths, with_growth,
+  Percent, daily, hour, hourly, ideal_excesses, metered, pareto_excess, random_excesses, tenths,
+  with_growth,
 }
 
 // Ten years of peaks that arrive at random, 12 times a year on average.
@@ -195,8 +196,6 @@ test "any readings at all are either refused or give a sound answer" (
   readings = pairs.map(((at, value)) => Reading { time: hour(Int(at)), value })
   check_refused_or_sound(readings, 1m * Int(gap_minutes))
 }
-
-type Percent = Int where -50 <= it <= 100
 
 test "so are any readings with any growth" (pairs: List<(u8, F64)>, growth: Percent) {
   set_time_limit(120s)
