@@ -102,19 +102,21 @@ test "in a record of any length, about one peak passes the level for that length
   expect analysis.level(4.001 * F64(years)).warnings == [:far_beyond_record]
 }
 
-fn refusal(readings: [Reading], quiet_gap: Duration, options: Options = Options {}) -> Text {
-  _ = analyze(readings, quiet_gap, options) catch problem { return "{problem}" }
-  "accepted"
-}
-
 const too_few = "no threshold leaves as many episodes as min_episodes: the most was"
 
+const no_tail_fits =
+  "no tail fits the peaks: too many are idle readings, or they're nearly all equal, "
+    + "too spread out or too near the threshold"
+
 test "a record with nothing to fit is refused, with the reason" {
-  expect refusal([], 0s) == "{too_few} 0"
-  expect refusal(hourly(ideal_excesses(0.0, 29)), 0s) == "{too_few} 29"
-  expect refusal(hourly(ideal_excesses(0.0, 500)), 1h) == "{too_few} 1"
-  expect refusal(hourly(List.filled(50, 7.0)), 0s)
-    == "no tail fits the peaks: too many are idle readings, or they're nearly all equal, too spread out or too near the threshold"
+  (loads, quiet_gap, reason): (List<F64>, Duration, Text) = each(
+    ([], 0s, "{too_few} 0"),
+    (ideal_excesses(0.0, 29), 0s, "{too_few} 29"),
+    (ideal_excesses(0.0, 500), 1h, "{too_few} 1"),
+    (List.filled(50, 7.0), 0s, no_tail_fits),
+  )
+
+  expect analyze(hourly(loads), quiet_gap) fails problem and "{problem}" == reason
 }
 
 const run_together =
@@ -122,7 +124,7 @@ const run_together =
 
 test "a seasonal load whose episodes run together is refused" {
   (seed, days, gap_days) = each((11, 3653, 12), (28, 1096, 3))
-  expect refusal(seasonal(seed, days), 24h * gap_days) == run_together
+  expect analyze(seasonal(seed, days), 24h * gap_days) fails problem and "{problem}" == run_together
 }
 
 test "a seasonal load with a short enough gap gets a level near its highest readings" {
@@ -136,9 +138,9 @@ test "a seasonal load with a short enough gap gets a level near its highest read
     == "50-year level: 132.88 (95% interval 131.36 to 139.86); warning: far beyond the record's length"
 }
 
+// The trials of a valid record, whether or not one was chosen.
 fn trials_of(readings: [Reading], quiet_gap: Duration, options: Options) -> List<Trial> {
-  analysis = analyze(readings, quiet_gap, options) catch problem {
-    :no_usable_threshold(trials) = problem else panic("the input is valid")
+  analysis = analyze(readings, quiet_gap, options) catch :no_usable_threshold(trials) {
     return trials
   }
 
@@ -169,8 +171,9 @@ test "episodes may fill exactly half of the record, whose length the caller may 
   )
   options = Options { thresholds: [0.0], min_episodes: 3 }
   expect analyze(readings, 2h, options).tail().threshold == 0.0
-  expect refusal(readings, 2h, Options { ..options, record_length: each(11h, 12h - 1us) })
-    == run_together
+
+  shorter = Options { ..options, record_length: each(11h, 12h - 1us) }
+  expect analyze(readings, 2h, shorter) fails problem and "{problem}" == run_together
 }
 
 test "a refusal names episodes that run together before peaks that don't fit" {
@@ -178,7 +181,7 @@ test "a refusal names episodes that run together before peaks that don't fit" {
   options = Options { thresholds: [0.0, 5.0], min_episodes: 3 }
   expect trials_of(readings, 1h, options).map(trial => trial.outcome)
     == [:episodes_run_together, :no_fit]
-  expect refusal(readings, 1h, options) == run_together
+  expect analyze(readings, 1h, options) fails problem and "{problem}" == run_together
 }
 
 test "verdicts match a count of the time between neighboring high readings" (
@@ -307,14 +310,9 @@ test "a capacity under the threshold, or that's not a number, is refused" {
   tail = analyze(heavy_record(), 72h).tail()
   expect tail.threshold.to_fixed(2) == "108.25"
   expect tail.return_period(F64.nan()) fails :invalid_capacity
-  _ = tail.return_period(each(70.0, 80.0, 108.0, -F64.infinity())) catch problem {
-    expect problem == :under_threshold(tail.threshold)
-    expect "{problem}"
-      == "that capacity is under the threshold of 108.25, where the tail says nothing"
-    return
-  }
-
-  panic("the capacity got a figure")
+  expect tail.return_period(each(70.0, 80.0, 108.0, -F64.infinity())) fails problem
+    and problem == :under_threshold(tail.threshold)
+    and "{problem}" == "that capacity is under the threshold of 108.25, where the tail says nothing"
 }
 
 test "a capacity from the threshold up has a return period" {
@@ -348,12 +346,12 @@ test "loads that are differences of a meter's totals get a level near their high
   expect 4.0 < analyze(daily(loads), 0s).level(50.0).value < 6.0
 }
 
-test "differences of a coarse meter's totals get the warning" {
+test "differences of a coarse meter's totals get the warning of coarse rounding" {
   level = analyze(daily(metered(tenths(0.1, 3653, 1), 1000.0)), 0s).level(10.0)
   expect level.warnings == [:coarse_readings]
 }
 
-test "shapes that are all -1 don't differ" {
+test "thresholds whose shapes are all -1 agree with each other" {
   evidence = analyze(daily(random_excesses(-3.0, 40, 1496)), 0s).evidence
   expect evidence.trials.all(trial => trial.outcome is :fitted(shape) and shape.value < -0.999999)
   expect evidence.chosen == 0 and not "{evidence}".contains("differs")
@@ -448,7 +446,7 @@ test "a record that grew is fitted at today's load" {
   expect first.peak_as_read.to_fixed(3) == "87.751"
 }
 
-test "without the option, a record that grew is fitted as it was read" {
+test "with no growth given, a record that grew is fitted as it was read" {
   analysis = analyze(grown_record(), 72h)
   expect analysis.tail().threshold.to_fixed(3) == "94.580"
   expect "{analysis.level(50.0)}".starts_with(
@@ -472,14 +470,15 @@ test "an invalid growth is refused, and so is a reading that overflows when it's
   expect analyze(readings, 72h, Options { growth: 0.5 }) fails :no_usable_threshold(_)
 
   invalid = Options { growth: each(3.0, 1.001, -0.501, -0.6, F64.nan()) }
-  expect analyze(readings, 72h, invalid) fails :invalid_growth
-  expect refusal(readings, 72h, invalid) == "growth has to be from -0.5 to 1"
+  expect analyze(readings, 72h, invalid) fails problem
+    and problem is :invalid_growth
+    and "{problem}" == "growth has to be from -0.5 to 1"
 }
 
 test "restating doesn't hide idle readings" {
   readings = idle_record(120, 25).map(reading => Reading { ..reading, value: reading.value + 5.0 })
   options = Options { growth: each(0.03, -0.03) }
-  expect refusal(readings, 72h, options).starts_with("no tail fits the peaks")
+  expect analyze(readings, 72h, options) fails problem and "{problem}" == no_tail_fits
   expect trials_of(readings, 72h, options).all(trial => trial.outcome == :no_fit)
 }
 
@@ -517,7 +516,7 @@ test "restating doesn't hide coarse rounding" {
   expect level.value.to_fixed(4) == "5.5666" and level.warnings.has(:coarse_readings)
 }
 
-test "peaks that are only coarse once restated get the warning" {
+test "peaks that are only coarse once restated get the warning of coarse rounding" {
   options = Options { growth: 0.03, thresholds: [0.5] }
   level = analyze(with_growth(rounded_record(), 0.03), 72h, options).level(10.0)
   expect level.warnings.has(:coarse_readings)
@@ -557,17 +556,13 @@ test "a capacity that falls under the threshold is refused, with the year and th
 
   (capacity, future_growth, first_year, lowest): (F64, F64?, Int, Text) =
     each((140.0, none, 8, "151.95"), (113.0, -0.02, 1, "113.11"))
-  _ = analysis.chance_of_passing(capacity, 10, 0.95, future_growth) catch problem {
-    expect problem is :under_threshold(low)
-      and low.year == first_year
-      and low.lowest.to_fixed(2) == lowest
-    expect "{problem}"
+  expect analysis.chance_of_passing(capacity, 10, 0.95, future_growth) fails problem
+    and problem is :under_threshold(low)
+    and low.year == first_year
+    and low.lowest.to_fixed(2) == lowest
+    and "{problem}"
       == "that capacity is under the threshold in year {first_year}, where the tail says nothing: "
         + "the lowest that may be asked about is {lowest}"
-    return
-  }
-
-  panic("the capacity got a figure")
 }
 
 test "a heavy tail's chances rise with future growth, and carry a level's warnings" {
@@ -597,7 +592,7 @@ test "a chance is far beyond the record once the horizon is, or every month's re
   expect chance.warnings.has(:far_beyond_record) == is_far
 }
 
-test "an invalid question about a capacity is refused" {
+test "chance_of_passing refuses an invalid number" {
   analysis = five_peaks()
   expect analysis.chance_of_passing(5.0, each(0, 101, -1)) fails :invalid_horizon
   expect analysis.chance_of_passing(F64.nan(), 1) fails :invalid_capacity
@@ -629,7 +624,7 @@ test "with no growth, the capacity for a chance of 1 - 1/e over 50 years is the 
   expect capacity.warnings == [:far_beyond_record, :unconfirmed_threshold]
 }
 
-test "a capacity's interval takes in a lesser summit too, at the caller's confidence" {
+test "a capacity's interval takes in a lesser summit of the likelihood, at the caller's confidence" {
   capacity = five_peaks().capacity_for(-(-0.02).expm1(), 1, confidence: 0.1)
   expect "{capacity}".contains(": 14.400 (10% interval 14.365 to 15.809)")
 }
@@ -639,16 +634,13 @@ test "a chance above that of the lowest capacity is refused, with that chance" {
   capacity = analysis.capacity_for(0.39, 1)
   expect capacity.value.to_fixed(4) == "0.1711" and capacity.interval.low < 0.0
   expect analysis.capacity_for(0.39346, 1).value.to_fixed(6) == "0.000462"
-  _ = analysis.capacity_for(0.5, 1) catch problem {
-    expect problem is :too_likely(highest) and highest.to_fixed(5) == "0.39347"
-    expect "{problem}".ends_with("the highest chance that may be asked for is 0.39346")
-    return
-  }
-
-  panic("the chance got a capacity")
+  expect analysis.capacity_for(0.5, 1) fails problem
+    and problem is :too_likely(highest)
+    and highest.to_fixed(5) == "0.39347"
+    and "{problem}".ends_with("the highest chance that may be asked for is 0.39346")
 }
 
-test "an invalid question about a chance is refused" {
+test "capacity_for refuses an invalid number" {
   analysis = five_peaks()
   expect analysis.capacity_for(0.1, each(0, 101)) fails :invalid_horizon
   expect analysis.capacity_for(each(0.0, 1.0, F64.nan()), 1) fails :invalid_chance
@@ -672,7 +664,7 @@ test "a problem with an invalid number names it" {
   expect "{problem}".starts_with("{name} has to be ")
 }
 
-test "both answers carry the warnings of an abrupt ceiling and of coarse readings" {
+test "a chance and a capacity carry the warnings of an abrupt ceiling and of coarse readings" {
   (analysis, warning): (Analysis, Warning) = each(
     (ideal_decade(-0.7, 200), :abrupt_ceiling),
     (
@@ -699,7 +691,7 @@ test "a capacity for a flat load allows for the growth within each year" {
       + "warning: the shape wasn't seen to stay steady above the threshold"
 }
 
-test "so does a chance" {
+test "a chance for a flat load allows for the growth within each year" {
   chance = flat_analysis().chance_of_passing(180.0, 3, future_growth: 0.2)
   expect percents(chance) == ["36.36", "26.22", "49.93"]
   expect chance.warnings == [:unconfirmed_threshold]
@@ -917,13 +909,13 @@ fn spells_record(seed: Int) -> List<Reading> {
 
 test "forty clear episodes aren't too few, however many local peaks each has" {
   expect 140.0 <= analyze(spells_record(140), 24h).level(50.0).value <= 220.0
-  for seed in 101..=140 { expect refusal(spells_record(seed), 24h) == "accepted" }
+  for seed in 101..=140 { expect analyze(spells_record(seed), 24h) succeeds }
 }
 
 test "a refusal gives the most episodes that any threshold leaves, or any of the caller's" {
   (thresholds, most): (List<F64>?, Int) = each((none, 59), ([50.0], 40))
-  expect refusal(spells_record(140), 24h, Options { min_episodes: 60, thresholds })
-    == "{too_few} {most}"
+  expect analyze(spells_record(140), 24h, Options { min_episodes: 60, thresholds }) fails problem
+    and "{problem}" == "{too_few} {most}"
 }
 
 test "a refusal for too few episodes is true of every threshold" (seed: u64) {
@@ -946,11 +938,12 @@ test "a refusal for too few episodes is true of every threshold" (seed: u64) {
 
   rng.shuffle(edit readings)
   for min_episodes in [3, max(3, most), max(3, most + 1)] {
-    text = refusal(readings, gap, Options { min_episodes, growth: rate })
+    options = Options { min_episodes, growth: rate }
     if most < min_episodes {
-      expect text == "{too_few} {most}"
+      expect analyze(readings, gap, options) fails problem and "{problem}" == "{too_few} {most}"
     } else {
-      expect not text.starts_with(too_few)
+      expect not (analyze(readings, gap, options) fails problem
+        and "{problem}".starts_with(too_few))
     }
   }
 }
@@ -967,7 +960,7 @@ test "a capacity in units is printed with all of its unit's decimal places" {
   expect "{analysis.capacity_for(0.05, 10, unit: unit)}".contains(": {numbers}")
 }
 
-test "or in full, if those would take it past 15 figures" {
+test "a capacity is printed in full if its unit's decimal places would take it past 15 figures" {
   analysis = grown_analysis()
   expect "{analysis.capacity_for(0.1, 10, unit: 0.125)}".ends_with(
     ": 174.375 (95% interval 172.250 to 180.750)"

@@ -19,15 +19,6 @@ test "a tiny chance isn't rounded to zero, and an infinite capacity has none" {
   expect "{Outlook(tail, 100, each(-0.5, 1.0)).chance(F64.infinity())}" == "0"
 }
 
-fn too_low(outlook: Outlook, capacity: F64) -> TooLow? {
-  _ = outlook.chance(capacity) catch problem {
-    :under_threshold(low) = problem else panic("the capacity is a number")
-    return low
-  }
-
-  none
-}
-
 test "a refusal gives the first year under the threshold, and the lowest capacity for all years" {
   // With 21% growth, months 11 to 13 have factors of 1.1815, 1.2004 and 1.2196.
   (threshold, growth, capacity, year, worst_month) = each(
@@ -40,16 +31,20 @@ test "a refusal gives the first year under the threshold, and the lowest capacit
   )
 
   lowest = threshold * (1.0 + growth).pow((worst_month - 0.5) / 12.0)
-  low = too_low(Outlook(Tail { ..heavy, threshold }, 3, growth), capacity) else panic("it's low")
-  expect low.year == year and low.lowest.is_near(lowest, 1e-12)
+  outlook = Outlook(Tail { ..heavy, threshold }, 3, growth)
+  expect outlook.chance(capacity) fails :under_threshold(low)
+    and low.year == year
+    and low.lowest.is_near(lowest, 1e-12)
 }
 
 test "the lowest capacity that a refusal gives is answered, and the float below it isn't" {
   tail = Tail { ..heavy, threshold: each(113.2, -7.3, 0.0, 1e-320, 1e300, -1e308) }
   outlook = Outlook(tail, each(1, 7, 100), each(-0.5, -0.02, 0.0, 0.03, 1.0))
-  low = too_low(outlook, -F64.infinity()) else panic("no capacity is lower")
-  expect too_low(outlook, low.lowest) is none and "{low.lowest}" != "-0"
-  expect too_low(outlook, low.lowest.nextafter(-F64.infinity()))?.lowest == low.lowest
+  expect outlook.chance(-F64.infinity()) fails :under_threshold(low)
+    and "{low.lowest}" != "-0"
+    and outlook.chance(low.lowest) succeeds
+    and outlook.chance(low.lowest.nextafter(-F64.infinity())) fails :under_threshold(again)
+    and again.lowest == low.lowest
 }
 
 type Horizon = Int where 1 <= it <= 99

@@ -38,7 +38,8 @@ pub fn daily(values: [F64]) -> List<Reading> {
   List.filled_by(values.size, at => Reading { time: hour(24 * at), value: values[at] })
 }
 
-// The draws that the owner's cases are made from. The state starts as the seed.
+// Draws from a generator that's simple enough to repeat in any language, so that a record can be
+// described by a formula and a seed. The state starts as the seed.
 pub data Draws { state: Int }
 
 pub fn Draws.uniform(edit self) -> F64 {

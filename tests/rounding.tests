@@ -19,20 +19,20 @@ fn level_of(readings: [Reading], growth: F64 = 0.0) -> F64 {
   analyze(readings, 72h, Options { growth }).tail().bare_level(50.0)
 }
 
-test "one stray reading doesn't make a level absurd" {
+test "one stray among rounded readings doesn't make a level absurd" {
   stray = each(14.99, 14.9)
   expect level_of(whole_numbers(120)).to_fixed(3) == "20.067"
   expect 18.0 <= level_of(with_stray(120, stray)) <= 22.0
   for seed in 101..=140 { expect 15.0 <= level_of(with_stray(seed, stray)) <= 30.0 }
 }
 
-test "nor does a small growth" {
+test "a small growth on rounded readings doesn't make a level absurd" {
   growth = each(0.0001, 0.001, 0.002)
   expect 18.0 <= level_of(whole_numbers(134), growth) <= 22.0
   for seed in 101..=140 { expect 15.0 <= level_of(whole_numbers(seed), growth) <= 30.0 }
 }
 
-test "nor does a clock that's up to a minute out" {
+test "rates from a clock that's up to a minute out don't make a level absurd" {
   for seed in 101..=140 {
     var draws = Draws { state: seed }
     rates = List.filled_by(3653, _ => {

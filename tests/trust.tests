@@ -19,7 +19,7 @@ fn random_decade(shape: F64, seed: u64) -> List<Reading> {
   readings
 }
 
-test "about 95 in 100 intervals hold the true level" {
+test "about 95 in 100 intervals hold the true level of lone Pareto peaks" {
   set_time_limit(120s)
   shape = each(-0.2, 0.0, 0.3)
   truth = pareto_excess(shape, 1.0 / (12.0 * 50.0))
@@ -82,7 +82,7 @@ test "about 95 in 100 intervals hold the true level when storms have to be group
 
 // An interval takes the threshold as given, so a poor choice of one adds misses. These seeds are
 // unlucky: over 2,000, about 8 in 100 miss, against 6 with the threshold given.
-test "choosing the threshold for those storms costs as many misses as the README says" {
+test "choosing the threshold for Pareto storms costs as many misses as the README says" {
   set_time_limit(120s)
   (shape, expected) = each(
     (-0.2, Misses { too_low: 12, too_high: 7 }),
@@ -133,7 +133,7 @@ fn true_bell_period(level: F64, correlation: F64, gap_days: Int) -> F64 {
   F64(high_days) / F64(last_days) / high_days_per_year
 }
 
-// This records a shortfall: 95% would mean about 10 misses, but rule 8 only covers Pareto tails.
+// This records a shortfall: 95% would mean about 10 misses, but that only holds for Pareto tails.
 // The counts are exact so that they can't grow unnoticed, and so that README.md's stay true.
 test "on bell-shaped load, intervals are too low as often as the README says" {
   set_time_limit(120s)
@@ -197,13 +197,16 @@ test "any readings at all are either refused or give a sound answer" (
   check_refused_or_sound(readings, 1m * Int(gap_minutes))
 }
 
-test "so are any readings with any growth" (pairs: List<(u8, F64)>, growth: Percent) {
+test "any readings with any growth are either refused or give a sound answer" (
+  pairs: List<(u8, F64)>,
+  growth: Percent,
+) {
   set_time_limit(120s)
   readings = pairs.map(((at, value)) => Reading { time: hour(100 * Int(at)), value })
   check_refused_or_sound(readings, 0s, F64(growth) / 100.0)
 }
 
-test "so are readings at the limits of floats" {
+test "readings at the limits of floats are either refused or give a sound answer" {
   set_time_limit(120s)
   values = [
     -F64.max_value(),
@@ -226,7 +229,7 @@ test "so are readings at the limits of floats" {
   )
 }
 
-test "the ends of an interval rise with rarity too" {
+test "the ends of an interval rise with rarity" {
   analysis = analyze(random_decade(each(-0.7, 0.0, 0.8), u64(each(0..3))), 0s)
   intervals = [1.0, 2.0, 10.0, 11.0, 50.0, 1000.0].map(years => analysis.level(years).interval)
   expect intervals.map(interval => interval.low).is_sorted()
