@@ -1,6 +1,6 @@
 // The records and analyses that several of the files in this folder test.
 
-import ../extremes { Analysis, Options, Reading, analyze, year }
+import ../extremes { Analysis, Chance, Options, Reading, analyze, year }
 import ../src/samples { hour, hourly, ideal_excesses, seasonal, with_growth }
 
 pub const ten_years = Options { record_length: year * 10 }
@@ -40,4 +40,11 @@ pub fn five_peaks() -> Analysis {
   values = [1.0, 2.0, 4.0, 6.0, 15.0]
   readings = List.filled_by(5, at => Reading { time: hour(2400 * at), value: values[at] })
   analyze(readings, 72h, Options { ..ten_years, thresholds: [0.0], min_episodes: 3 })
+}
+
+// A chance and its ends, as percentages.
+pub fn percents(chance: Chance) -> List<Text> {
+  [chance.value, chance.interval.low, chance.interval.high].map(
+    share => (100.0 * share).to_fixed(2)
+  )
 }

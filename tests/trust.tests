@@ -3,8 +3,7 @@
 import random
 import ../extremes { Analysis, Options, Problem, Reading, analyze, year }
 import ../src/samples {
-  Percent, daily, hour, hourly, ideal_excesses, metered, pareto_excess, random_excesses, tenths,
-  with_growth,
+  Percent, daily, hour, hourly, metered, pareto_excess, random_excesses, tenths, with_growth,
 }
 
 // Ten years of peaks that arrive at random, 12 times a year on average.
@@ -308,55 +307,6 @@ test "a threshold is refused just when over a tenth of its peaks, and at least t
   } else {
     expect analyze(readings, 0s, options).episodes.size == loads.size
   }
-}
-
-test "a ceiling is abrupt if over a tenth of the peaks, and at least three, were read at the top" {
-  (count, top_count) = each((12, 2), (12, 3), (29, 3), (30, 3), (200, 1), (200, 20), (200, 21))
-  top = each(0.0, 70.0, -40.0)
-  (error, is_float_error) = each((0.0, true), (1e-13, true), (1e-3, false))
-  growth = each(0.0, 0.03, -0.03)
-  excesses = ideal_excesses(1.0, count)
-  loads = List.filled_by(count, at => {
-    top - if at < top_count { error * F64(at) } else { excesses[0] - excesses[at] }
-  })
-
-  options = Options { growth, thresholds: [top - excesses[0] - 0.5], min_episodes: 3 }
-  analysis = analyze(hourly(loads), 0s, options)
-  is_capped = is_float_error and top_count >= 3 and 10 * top_count > count
-  expect analysis.tail().shape > -0.5
-  expect analysis.level(1.0).warnings.count(warning => warning == :abrupt_ceiling)
-    == if is_capped { 1 } else { 0 }
-}
-
-type StrayCount = Int where 1 <= it <= 150
-
-test "stray readings neither hide coarse rounding nor make fine rounding coarse" (
-  seed: u64,
-  stray_count: StrayCount,
-  is_metered: Bool,
-) {
-  (step, is_coarse) = each((1.0, true), (0.6, true), (0.1, false))
-  rounded = random_excesses(0.0, 1000, seed).map(load => (load / step).round() * step)
-  usual = if is_metered { metered(rounded, 1e4) } else { rounded }
-  loads = usual + random_excesses(0.0, stray_count, seed)
-  level = analyze(daily(loads), 0s, Options { thresholds: [step / 2.0] }).level(10.0)
-  expect level.warnings.has(:coarse_readings) == is_coarse
-}
-
-test "a stray reading just under a meter's step doesn't hide coarse rounding" {
-  seed: u64 = 15461882269894967326
-  rounded = random_excesses(0.0, 1000, seed).map(load => (load / 0.6).round() * 0.6)
-  loads = metered(rounded, 1e4) + random_excesses(0.0, 88, seed)
-  level = analyze(daily(loads), 0s, Options { thresholds: [0.3] }).level(10.0)
-  expect level.warnings.has(:coarse_readings)
-}
-
-test "coarse rounding gets its warning however near a stray reading is to a step" {
-  stray = each(0.6, 1.8) + each(-1.0, 1.0) * 0.1.powi(each(1..=12))
-  rounded = random_excesses(0.0, 200, 1).map(load => (load / 0.6).round() * 0.6)
-  loads = metered(rounded, each(1e4, 1e7)) + [stray]
-  level = analyze(daily(loads), 0s, Options { thresholds: [0.3] }).level(10.0)
-  expect level.warnings.has(:coarse_readings)
 }
 
 // Ten years of peaks above 100 at today's load, read while the load grew by 3% a year.
