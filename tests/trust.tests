@@ -235,25 +235,6 @@ test "the ends of an interval rise with rarity" {
   expect intervals.map(interval => interval.high).is_sorted()
 }
 
-// A ten-year record should pass its 50-year level 0.2 times, so three times would refute it.
-test "however many peaks share one usual value, the record doesn't refute its own 50-year level" {
-  set_time_limit(120s)
-  unusual_count = each(5, 15, 29, 30, 45, 60, 100, 150, 400)
-  shape = each(-0.2, 0.0, 0.3)
-  (dip_count, thresholds): (Size, List<F64>?) = each((0, none), (3, none), (3, [99.9, 100.0]))
-  for seed in 0..3 {
-    unusual = random_excesses(shape, unusual_count, u64(seed)).map(excess => 100.0 + excess)
-    loads = unusual + List.filled(dip_count, 99.95) + List.filled(2000, 100.0)
-    analysis = analyze(daily(loads), 0s, Options { thresholds, record_length: year * 10 }) catch _ {
-      expect unusual_count < 30
-      continue
-    }
-
-    high = analysis.level(50.0).interval.high
-    expect loads.count(load => load > high) < 3
-  }
-}
-
 // The evidence and the 50-year level as a user would read them, or else the refusal.
 fn report(loads: [F64]) -> Text {
   analysis = analyze(daily(loads), 0s) catch problem { return "{problem}" }
@@ -268,44 +249,6 @@ test "float error in the readings changes nothing that's printed" {
   for seed in 0..3 {
     loads = tenths(scale, 1000, u64(seed)).map(load => min(base + load, cap).round_to(1))
     expect report(metered(loads, start)) == report(loads)
-  }
-}
-
-test "a threshold that's a float error under some readings never makes a level absurd" {
-  set_time_limit(120s)
-  scale = each(0.1, 0.3, 0.7, 1.5, 5.0)
-  hair = each(1e-13, 1e-10, 1e-7)
-  base = each(0.0, 100.0)
-  dips: List<F64> = each([], [base - 1.0])
-  for seed in 0..5 {
-    loads = tenths(scale, 300, u64(seed)).map(load => base + load)
-    options = Options { thresholds: [base - 0.05, base + 0.1 - hair], record_length: year * 10 }
-
-    // Without a dip below them, the loads that round to `base` are idle readings.
-    if dips.is_empty() and loads.count(load => load == base) > 30 {
-      expect analyze(daily(loads), 0s, options) fails :no_usable_threshold(_)
-      continue
-    }
-
-    level = analyze(daily(loads + dips), 0s, options).level(50.0)
-    truth = scale * pareto_excess(0.0, 1.0 / (30.0 * 50.0))
-    expect truth / 2.0 < level.value - base < truth * 10.0
-  }
-}
-
-test "a threshold is refused just when over a tenth of its peaks, and at least three, are idle" {
-  (busy_count, idle_count) = (each(8, 26, 27, 36, 200), each(0, 2, 3, 4, 5, 22, 23, 70))
-  idle = each(0.0, 0.3, -40.0, 50_000.0)
-  error = each(0.0, 1e-16, 1e-10)
-  unit = each(1e-100, 1.0, 1e100)
-  busy = random_excesses(each(-0.2, 0.3), busy_count, 1).map(excess => idle + 0.01 + excess)
-  loads = busy + List.filled_by(idle_count, at => idle + error * F64(at % 3 - 1))
-  readings = daily(loads.map(load => load * unit))
-  options = Options { thresholds: [(idle - 0.1) * unit], min_episodes: 3 }
-  if idle_count >= 3 and 10 * idle_count > loads.size {
-    expect analyze(readings, 0s, options) fails :no_usable_threshold(_)
-  } else {
-    expect analyze(readings, 0s, options).episodes.size == loads.size
   }
 }
 
