@@ -1,8 +1,10 @@
 // Types back the limit that each refusal prints, which has to be answered.
 
+import ../extremes { Options, PlanProblem, Reading, analyze }
 import ../src/outlook { Outlook }
 import ../src/samples { Percent }
 import ../src/tail { Tail }
+import ./records { flat_analysis, grown_analysis, heavy_analysis, heavy_record }
 
 // The limit is the last number in a refusal.
 fn typed_back(refusal: Str) -> F64 {
@@ -56,4 +58,37 @@ test "at the limits of floats, a chance or else the printed highest one has a ca
   _ = outlook.capacity(0.9) catch problem {
     expect outlook.capacity(typed_back("{problem}")) succeeds
   }
+}
+
+test "a refused return period prints a threshold that's answered" {
+  expect grown_analysis().tail().return_period(113.21).to_fixed(5) == "0.12507"
+
+  scaled = heavy_record().map(reading => Reading { ..reading, value: 10_000.0 * reading.value })
+  (analysis, printed) = each(
+    (grown_analysis(), "113.21"),
+    (analyze(heavy_record(), 72h, Options { thresholds: [110.2] }), "110.20"),
+    (analyze(scaled, 72h, Options { thresholds: [1100000.25] }), "1100001"),
+  )
+
+  expect analysis.tail().return_period(100.0) fails problem
+    and "{problem}".contains(" the threshold of {printed}, ")
+}
+
+test "a refused level prints a shortest period that's answered" {
+  analysis = heavy_analysis()
+  expect analysis.level(0.061518).value.to_fixed(2) == "110.00"
+  expect analysis.level(0.06) fails problem
+    and "{problem}" == "that level is under the threshold, which is passed once in 0.061518 years"
+}
+
+test "a refused capacity prints a lowest one that's answered, and holds the exact one" {
+  analysis = flat_analysis()
+  expect analysis.chance_of_passing(223.45, 2, future_growth: 0.5) succeeds
+  (capacity, first_year) = each((210.0, 2), (140.0, 1))
+  expect analysis.chance_of_passing(capacity, 2, future_growth: 0.5) fails :under_threshold(low)
+    and low.year == first_year
+    and low.lowest.to_fixed(3) == "223.443"
+    and "{PlanProblem.under_threshold(low)}".ends_with(" is 223.45")
+
+  expect grown_analysis().chance_of_passing(151.95, 10) succeeds
 }
