@@ -1,7 +1,8 @@
 // The records and analyses that several of the files in this folder test.
 
+import random
 import ../extremes { Analysis, Chance, Options, Reading, analyze, year }
-import ../src/samples { hour, hourly, ideal_excesses, seasonal, with_growth }
+import ../src/samples { hour, hourly, ideal_excesses, pareto_excess, seasonal, with_growth }
 
 pub const ten_years = Options { record_length: year * 10 }
 
@@ -47,4 +48,16 @@ pub fn percents(chance: Chance) -> List<Text> {
   [chance.value, chance.interval.low, chance.interval.high].map(
     share => (100.0 * share).to_fixed(2)
   )
+}
+
+// Ten years of peaks that arrive at random, 12 times a year on average.
+pub fn random_decade(shape: F64, seed: u64) -> List<Reading> {
+  var rng = random.new(seed), readings = List<Reading>()
+  for at in 0..=10 * 1461 {
+    if rng.chance(12.0 / 1461.0) {
+      readings.push(Reading { time: hour(6 * at), value: pareto_excess(shape, 1.0 - rng.float()) })
+    }
+  }
+
+  readings
 }

@@ -2,7 +2,7 @@
 
 import random
 import ../extremes { Options, Reading, analyze }
-import ../src/samples { Draws, daily, drawn_decade }
+import ../src/samples { Draws, daily, drawn_decade, metered, tenths }
 
 // At a scale of 1, the true 50-year level is 19.8.
 fn whole_numbers(seed: Int, scale: F64 = 1.0) -> List<Reading> {
@@ -17,6 +17,12 @@ fn with_stray(seed: Int, stray: F64) -> List<Reading> {
 
 fn level_of(readings: [Reading], growth: F64 = 0.0) -> F64 {
   analyze(readings, 72h, Options { growth }).tail().bare_level(50.0)
+}
+
+// The evidence and the 50-year level as a user would read them, or else the refusal.
+fn report(loads: [F64]) -> Text {
+  analysis = analyze(daily(loads), 0s) catch problem { return "{problem}" }
+  "{analysis.evidence}\n{analysis.level(50.0)}"
 }
 
 test "one stray among rounded readings doesn't make a level absurd" {
@@ -59,5 +65,22 @@ test "however many readings are a little off their steps, either way, the level 
     })
 
     expect level_of(moved).is_near(level_of(exact), scale)
+  }
+}
+
+test "loads that are differences of a meter's totals get a level near their highest" {
+  loads = metered(tenths(0.5, 3653, 194), 0.0)
+  expect loads.max() == 4.0
+  expect 4.0 < analyze(daily(loads), 0s).level(50.0).value < 6.0
+}
+
+test "float error in the readings changes nothing that's printed" {
+  set_time_limit(120s)
+  scale = each(0.02, 0.05, 0.1, 0.5, 2.0)
+  (base, cap) = each((0.0, 99.0), (12.3, 99.0), (0.0, 1.3))
+  start = each(0.0, 1e4, 1e7)
+  for seed in 0..3 {
+    loads = tenths(scale, 1000, u64(seed)).map(load => min(base + load, cap).round_to(1))
+    expect report(metered(loads, start)) == report(loads)
   }
 }

@@ -1,22 +1,9 @@
-// Checks the whole package on records whose true levels are known, and on awkward ones.
+// How often intervals hold the truth, on records whose true levels and chances are known.
 
 import random
 import ../extremes { Analysis, Options, Problem, Reading, analyze, year }
-import ../src/samples {
-  Percent, daily, hour, hourly, metered, pareto_excess, random_excesses, tenths, with_growth,
-}
-
-// Ten years of peaks that arrive at random, 12 times a year on average.
-fn random_decade(shape: F64, seed: u64) -> List<Reading> {
-  var rng = random.new(seed), readings = List<Reading>()
-  for at in 0..=10 * 1461 {
-    if rng.chance(12.0 / 1461.0) {
-      readings.push(Reading { time: hour(6 * at), value: pareto_excess(shape, 1.0 - rng.float()) })
-    }
-  }
-
-  readings
-}
+import ../src/samples { daily, hour, pareto_excess, with_growth }
+import ./records { random_decade }
 
 test "about 95 in 100 intervals hold the true level of lone Pareto peaks" {
   set_time_limit(120s)
@@ -144,112 +131,6 @@ test "on bell-shaped load, intervals are too low as often as the README says" {
   expect true_bell_period(truth, correlation, gap_days).is_near(50.0, 0.5)
   expect misses_in_200(truth, seed => analyze(bell_decade(correlation, seed), 24h * gap_days))
     == expected
-}
-
-test "the units of the readings don't matter" {
-  (factor, offset) = each((1e-200, 0.0), (1e200, 0.0), (1.8, -459.67))
-  peaks = random_excesses(0.1, 300, 4)
-  plain = analyze(hourly(peaks), 0s).level(1.0)
-  converted = analyze(hourly(peaks.map(peak => peak * factor + offset)), 0s).level(1.0)
-  expect ((converted.value - offset) / factor).is_near(plain.value, 1e-4)
-  expect ((converted.interval.low - offset) / factor).is_near(plain.interval.low, 1e-4)
-  expect ((converted.interval.high - offset) / factor).is_near(plain.interval.high, 1e-4)
-}
-
-fn check_levels(analysis: Analysis) {
-  var commoner = analysis.level(analysis.shortest_period())
-  for factor in [2.0, 50.0, 1e6] {
-    rarer = analysis.level(analysis.shortest_period() * factor)
-    expect rarer.value >= commoner.value and rarer.interval.has(rarer.value)
-    commoner = rarer
-  }
-}
-
-// These records have at least an episode a year, so the worst month alone allows a chance of 7%.
-fn check_plans(analysis: Analysis) {
-  capacity = analysis.capacity_for(0.07, 2)
-  expect capacity.interval.has(capacity.value)
-  chance = analysis.chance_of_passing(capacity.value, 2)
-  expect 0.0 <= chance.interval.low <= chance.value <= chance.interval.high <= 1.0
-  expect chance.value <= 0.07
-}
-
-fn check_refused_or_sound(readings: [Reading], quiet_gap: Duration, growth: F64 = 0.0) {
-  analysis = analyze(readings, quiet_gap, Options { min_episodes: 3, growth }) catch problem {
-    expect problem is :no_usable_threshold(_) | :reading_not_finite(_)
-    return
-  }
-
-  tail = analysis.tail()
-  expect tail.scale > 0.0 and tail.scale.is_finite() and tail.shape >= -1.0 - 1e-12
-  expect "{analysis.evidence}".count("chosen") == 1
-  check_levels(analysis)
-  check_plans(analysis)
-}
-
-test "any readings at all are either refused or give a sound answer" (
-  pairs: List<(u8, F64)>,
-  gap_minutes: u8,
-) {
-  set_time_limit(120s)
-  readings = pairs.map(((at, value)) => Reading { time: hour(Int(at)), value })
-  check_refused_or_sound(readings, 1m * Int(gap_minutes))
-}
-
-test "any readings with any growth are either refused or give a sound answer" (
-  pairs: List<(u8, F64)>,
-  growth: Percent,
-) {
-  set_time_limit(120s)
-  readings = pairs.map(((at, value)) => Reading { time: hour(100 * Int(at)), value })
-  check_refused_or_sound(readings, 0s, F64(growth) / 100.0)
-}
-
-test "readings at the limits of floats are either refused or give a sound answer" {
-  set_time_limit(120s)
-  values = [
-    -F64.max_value(),
-    -1e300,
-    0.0,
-    5e-324,
-    1e-323,
-    1e-310,
-    1.0,
-    1.0 + F64.epsilon(),
-    1e300,
-    F64.max_value(),
-  ]
-  var rng = random.new(u64(each(0..400)))
-  pool = rng.sample(values, 3)
-  check_refused_or_sound(
-    hourly(List.filled_by(8, _ => pool[rng.below(3)])),
-    0s,
-    each(0.0, -0.5, 1.0),
-  )
-}
-
-test "the ends of an interval rise with rarity" {
-  analysis = analyze(random_decade(each(-0.7, 0.0, 0.8), u64(each(0..3))), 0s)
-  intervals = [1.0, 2.0, 10.0, 11.0, 50.0, 1000.0].map(years => analysis.level(years).interval)
-  expect intervals.map(interval => interval.low).is_sorted()
-  expect intervals.map(interval => interval.high).is_sorted()
-}
-
-// The evidence and the 50-year level as a user would read them, or else the refusal.
-fn report(loads: [F64]) -> Text {
-  analysis = analyze(daily(loads), 0s) catch problem { return "{problem}" }
-  "{analysis.evidence}\n{analysis.level(50.0)}"
-}
-
-test "float error in the readings changes nothing that's printed" {
-  set_time_limit(120s)
-  scale = each(0.02, 0.05, 0.1, 0.5, 2.0)
-  (base, cap) = each((0.0, 99.0), (12.3, 99.0), (0.0, 1.3))
-  start = each(0.0, 1e4, 1e7)
-  for seed in 0..3 {
-    loads = tenths(scale, 1000, u64(seed)).map(load => min(base + load, cap).round_to(1))
-    expect report(metered(loads, start)) == report(loads)
-  }
 }
 
 // Ten years of peaks above 100 at today's load, read while the load grew by 3% a year.
