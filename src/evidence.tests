@@ -9,6 +9,8 @@ fn weighed(trials: [Trial]) -> Evidence { weigh(trials) else panic("a trial has 
 
 const sparse = Trial { threshold: 50.0, episode_count: 9, outcome: :too_few_episodes }
 
+type Count = Int where 3 <= it <= 10_000_000
+
 test "the lowest threshold that no higher one contradicts is chosen, and the table says why" {
   evidence = weighed([
     trial(10.0, 400, -0.2, 0.1),
@@ -52,8 +54,6 @@ test "each side of an interval is narrowed by the root of the share of episodes 
   expect shape.leeway(100, 100) == shape.leeway(99, 100)
   expect shape.leeway(4, 4) == Interval { low: 0.5, high: 3.0 }
 }
-
-type Count = Int where 3 <= it <= 10_000_000
 
 test "whatever their counts, two shapes may differ by as much as one episode would explain" (
   count: Count,

@@ -4,6 +4,14 @@ fn one_to(count: Size) -> List<Restated> {
   restated_hourly(List.filled_by(count, at => F64(at + 1)))
 }
 
+// A peak at 0, some from 10 to 10 + `width`, and some at 20.
+fn three_steps(middle_count: Size, width: F64, top_count: Size) -> List<F64> {
+  middle = List.filled_by(middle_count, at => 10.0 + width * F64(at) / F64(middle_count - 1))
+  [0.0] + middle + List.filled(top_count, 20.0)
+}
+
+type Small = Int where 0 <= it <= 4
+
 test "thresholds run from the median peak to the last that could leave enough episodes" {
   found = thresholds(one_to(1000), 0s, 30)
   expect found.size == 20 and found.is_sorted()
@@ -17,12 +25,6 @@ test "a short record may use all of its peaks" {
 test "a flat record has a threshold just under it, and an empty one has none" {
   expect thresholds(restated_hourly([4.0, 4.0]), 0s, 30).all(threshold => 3.999 < threshold < 4.0)
   expect thresholds([], 0s, 30).is_empty()
-}
-
-// A peak at 0, some from 10 to 10 + `width`, and some at 20.
-fn three_steps(middle_count: Size, width: F64, top_count: Size) -> List<F64> {
-  middle = List.filled_by(middle_count, at => 10.0 + width * F64(at) / F64(middle_count - 1))
-  [0.0] + middle + List.filled(top_count, 20.0)
 }
 
 test "a bunch has ten peaks, is under four fifths of its gaps, and has a twentieth above it" {
@@ -55,8 +57,6 @@ test "a meter's exact steps never bunch together" {
     expect bunch_around(at, peaks, 0.0) == Bunch { low: peak, high: peak }
   }
 }
-
-type Small = Int where 0 <= it <= 4
 
 test "local peaks match a comparison of every pair" (
   steps: List<(Small, Small)>,

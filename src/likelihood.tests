@@ -11,6 +11,52 @@ fn plain_likelihood(excesses: [F64], scale: F64, shape: F64) -> F64 {
   excesses.sum(excess => -scale.ln() - (1.0 + 1.0 / shape) * (1.0 + shape * excess / scale).ln())
 }
 
+// The highest value of `f` over shapes from -1 up and a second number from -4 to 4, on a grid that
+// closes in on its best point.
+fn grid_maximum(f: fn(F64, F64) -> F64) -> F64 {
+  var best = -F64.infinity(), center = (1.001, 0.0), step = 0.4
+  for _ in 0..40 {
+    (center_shape, center_other) = center
+    for row in -10..=10 {
+      for column in -10..=10 {
+        shape = max(center_shape + F64(row) * step, -1.0)
+        other = center_other + F64(column) * step
+        height = f(shape, other)
+        if height > best {
+          best = height
+          center = (shape, other)
+        }
+      }
+    }
+
+    step *= 0.7
+  }
+
+  best
+}
+
+data GridTail { shape: F64, scale: F64, likelihood: F64 }
+
+fn likeliest_with_shape(excesses: [F64], shape: F64) -> GridTail {
+  tails = List.filled_by(1000, column => {
+    scale = (F64(column - 700) / 100.0).exp()
+    GridTail { shape, scale, likelihood: plain_likelihood(excesses, scale, shape) }
+  })
+
+  tails.max_by(tail => tail.likelihood) else panic("the grid isn't empty")
+}
+
+// The textbook count of episodes that pass a capacity, with the tail extended downward if need be.
+fn plain_count(tail: Tail, capacity: F64, horizon: Int, growth: F64) -> F64 {
+  var count = 0.0
+  for month in 1..=12 * horizon {
+    excess = capacity / (1.0 + growth).pow((F64(month) - 0.5) / 12.0) - tail.threshold
+    count += max(1.0 + tail.shape * excess / tail.scale, 0.0).pow(-1.0 / tail.shape)
+  }
+
+  tail.episodes_per_year * count / 12.0
+}
+
 test "a known tail is recovered" {
   shape = each(-0.8, -0.3, 0.0, 0.2, 1.0, 3.0)
   tail = fitted(ideal_excesses(shape, 1000)).tail
@@ -56,30 +102,6 @@ test "a scale has collapsed once over a tenth of the excesses, and three, pass 1
 test "the allowed loss is half of the chi-squared table's" {
   expect allowed_loss(0.95).is_near(3.841458821 / 2.0, 1e-9)
   expect allowed_loss(0.99).is_near(6.634896601 / 2.0, 1e-9)
-}
-
-// The highest value of `f` over shapes from -1 up and a second number from -4 to 4, on a grid that
-// closes in on its best point.
-fn grid_maximum(f: fn(F64, F64) -> F64) -> F64 {
-  var best = -F64.infinity(), center = (1.001, 0.0), step = 0.4
-  for _ in 0..40 {
-    (center_shape, center_other) = center
-    for row in -10..=10 {
-      for column in -10..=10 {
-        shape = max(center_shape + F64(row) * step, -1.0)
-        other = center_other + F64(column) * step
-        height = f(shape, other)
-        if height > best {
-          best = height
-          center = (shape, other)
-        }
-      }
-    }
-
-    step *= 0.7
-  }
-
-  best
 }
 
 test "the textbook profile likelihood has dropped by 1.92 at each end of a shape's interval" {
@@ -233,28 +255,6 @@ test "an interval takes in the level of a hilltop on a grid as soon as that is p
   }
 
   expect lesser_hills > 0
-}
-
-data GridTail { shape: F64, scale: F64, likelihood: F64 }
-
-fn likeliest_with_shape(excesses: [F64], shape: F64) -> GridTail {
-  tails = List.filled_by(1000, column => {
-    scale = (F64(column - 700) / 100.0).exp()
-    GridTail { shape, scale, likelihood: plain_likelihood(excesses, scale, shape) }
-  })
-
-  tails.max_by(tail => tail.likelihood) else panic("the grid isn't empty")
-}
-
-// The textbook count of episodes that pass a capacity, with the tail extended downward if need be.
-fn plain_count(tail: Tail, capacity: F64, horizon: Int, growth: F64) -> F64 {
-  var count = 0.0
-  for month in 1..=12 * horizon {
-    excess = capacity / (1.0 + growth).pow((F64(month) - 0.5) / 12.0) - tail.threshold
-    count += max(1.0 + tail.shape * excess / tail.scale, 0.0).pow(-1.0 / tail.shape)
-  }
-
-  tail.episodes_per_year * count / 12.0
 }
 
 test "the textbook profile likelihood has dropped by 1.92 at each end of a chance's interval" {

@@ -3,6 +3,19 @@ import ./samples { Percent, Tenths }
 // One episode a year passes 100, and one in (1 + x / 20)² passes it by more than x.
 const heavy = Tail { threshold: 100.0, scale: 10.0, shape: 0.5, episodes_per_year: 1.0 }
 
+type Horizon = Int where 1 <= it <= 99
+
+// The textbook chance for a load that grows smoothly, taken in steps of about a day.
+fn smooth_chance(tail: Tail, capacity: F64, horizon: Int, growth: F64) -> F64 {
+  var count = 0.0
+  for step in 0..360 * horizon {
+    excess = max(capacity / (1.0 + growth).pow((F64(step) + 0.5) / 360.0) - tail.threshold, 0.0)
+    count += max(1.0 + tail.shape * excess / tail.scale, 0.0).pow(-1.0 / tail.shape)
+  }
+
+  1.0 - (-tail.episodes_per_year * count / 360.0).exp()
+}
+
 test "a chance adds up the months, each at the load of its middle" {
   var expected = 0.0
   for month in 1..=24 {
@@ -46,8 +59,6 @@ test "the lowest capacity that a refusal gives is answered, and the float below 
     and outlook.chance(low.lowest.nextafter(-F64.infinity())) fails :under_threshold(again)
     and again.lowest == low.lowest
 }
-
-type Horizon = Int where 1 <= it <= 99
 
 test "a higher capacity or a shorter horizon never has a higher chance" (
   horizon: Horizon,
@@ -105,17 +116,6 @@ test "a capacity keeps to its chance, is the lowest that does, and rises as the 
     expect outlook.chance(capacity.nextafter(-F64.infinity())) > chance
     lower = capacity
   }
-}
-
-// The textbook chance for a load that grows smoothly, taken in steps of about a day.
-fn smooth_chance(tail: Tail, capacity: F64, horizon: Int, growth: F64) -> F64 {
-  var count = 0.0
-  for step in 0..360 * horizon {
-    excess = max(capacity / (1.0 + growth).pow((F64(step) + 0.5) / 360.0) - tail.threshold, 0.0)
-    count += max(1.0 + tail.shape * excess / tail.scale, 0.0).pow(-1.0 / tail.shape)
-  }
-
-  1.0 - (-tail.episodes_per_year * count / 360.0).exp()
 }
 
 test "a capacity is within half a month's growth of what a smoothly growing load needs" (

@@ -1,5 +1,8 @@
 import ./units
 
+type Digits = Int where 1 <= it <= 9_999
+type Exponent = Int where -20 <= it <= 18
+
 test "a chance reads as percentages, with enough figures to tell it from its ends" {
   chance = Chance {
     capacity: 174.5,
@@ -39,9 +42,6 @@ test "a unit reads in full" {
   capacity = Capacity { ..exact, unit }
   expect "{capacity}".starts_with("3-year capacity for a 10% chance, in units of {expected}: ")
 }
-
-type Digits = Int where 1 <= it <= 9_999
-type Exponent = Int where -20 <= it <= 18
 
 test "a capacity in units and its ends read back as their values, but for float error" (
   load_digits: Digits,

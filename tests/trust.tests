@@ -5,20 +5,6 @@ import ../extremes { Analysis, Options, Problem, Reading, analyze, year }
 import ../src/samples { daily, hour, pareto_excess, with_growth }
 import ./records { random_decade }
 
-test "about 95 in 100 intervals hold the true level of lone Pareto peaks" {
-  set_time_limit(120s)
-  shape = each(-0.2, 0.0, 0.3)
-  truth = pareto_excess(shape, 1.0 / (12.0 * 50.0))
-  var held = 0
-  for seed in 0..200 {
-    analysis = analyze(random_decade(shape, u64(seed)), 0s, Options { record_length: year * 10 })
-    if analysis.level(50.0).interval.has(truth) { held += 1 }
-  }
-
-  // This is 190, give or take three standard deviations.
-  expect 181 <= held <= 199
-}
-
 // How many intervals lay wholly under the truth, which is the unsafe side, and how many over it.
 data Misses { too_low: Int = 0, too_high: Int = 0 }
 
@@ -53,31 +39,6 @@ fn stormy_decade(shape: F64, seed: u64) -> List<Reading> {
   }
 
   daily(loads)
-}
-
-test "about 95 in 100 intervals hold the true level when storms have to be grouped" {
-  set_time_limit(120s)
-  shape = each(-0.2, 0.0, 0.3)
-  truth = 100.0 + pareto_excess(shape, 1.0 / (12.0 * 50.0))
-  options = Options { thresholds: [100.0] }
-  misses = misses_in_200(truth, seed => analyze(stormy_decade(shape, seed), 72h, options))
-
-  // This is 10, give or take three standard deviations.
-  expect 1 <= misses.too_low + misses.too_high <= 19
-}
-
-// An interval takes the threshold as given, so a poor choice of one adds misses. These seeds are
-// unlucky: over 2,000, about 8 in 100 miss, against 6 with the threshold given.
-test "choosing the threshold for Pareto storms costs as many misses as the README says" {
-  set_time_limit(120s)
-  (shape, expected) = each(
-    (-0.2, Misses { too_low: 12, too_high: 7 }),
-    (0.0, Misses { too_low: 12, too_high: 12 }),
-    (0.3, Misses { too_low: 9, too_high: 15 }),
-  )
-
-  truth = 100.0 + pareto_excess(shape, 1.0 / (12.0 * 50.0))
-  expect misses_in_200(truth, seed => analyze(stormy_decade(shape, seed), 72h)) == expected
 }
 
 // The next day's value of a standard normal series.
@@ -119,20 +80,6 @@ fn true_bell_period(level: F64, correlation: F64, gap_days: Int) -> F64 {
   F64(high_days) / F64(last_days) / high_days_per_year
 }
 
-// This records a shortfall: 95% would mean about 10 misses, but that only holds for Pareto tails.
-// The counts are exact so that they can't grow unnoticed, and so that README.md's stay true.
-test "on bell-shaped load, intervals are too low as often as the README says" {
-  set_time_limit(120s)
-  (correlation, gap_days, truth, expected) = each(
-    (0.7, 3, 119.22, Misses { too_low: 26, too_high: 2 }),
-    (0.0, 0, 119.34, Misses { too_low: 64, too_high: 2 }),
-  )
-
-  expect true_bell_period(truth, correlation, gap_days).is_near(50.0, 0.5)
-  expect misses_in_200(truth, seed => analyze(bell_decade(correlation, seed), 24h * gap_days))
-    == expected
-}
-
 // Ten years of peaks above 100 at today's load, read while the load grew by 3% a year.
 fn grown_decade(seed: u64) -> Analysis {
   today = random_decade(0.0, seed)
@@ -157,6 +104,70 @@ fn share_passing(capacity: F64) -> F64 {
   F64(passed) / 1000.0
 }
 
+// The true chance that bell-shaped load with independent days passes a capacity, as it grows daily.
+fn true_bell_chance(capacity: F64, horizon: Int, growth: F64) -> F64 {
+  var never_passed = 1.0
+  for day in 1..=horizon * 1461 / 4 {
+    score = (capacity / (1.0 + growth).pow(F64(day) / 365.25) - 100.0) / 5.0
+    never_passed *= 1.0 - (score / 2.0.sqrt()).erfc() / 2.0
+  }
+
+  1.0 - never_passed
+}
+
+test "about 95 in 100 intervals hold the true level of lone Pareto peaks" {
+  set_time_limit(120s)
+  shape = each(-0.2, 0.0, 0.3)
+  truth = pareto_excess(shape, 1.0 / (12.0 * 50.0))
+  var held = 0
+  for seed in 0..200 {
+    analysis = analyze(random_decade(shape, u64(seed)), 0s, Options { record_length: year * 10 })
+    if analysis.level(50.0).interval.has(truth) { held += 1 }
+  }
+
+  // This is 190, give or take three standard deviations.
+  expect 181 <= held <= 199
+}
+
+test "about 95 in 100 intervals hold the true level when storms have to be grouped" {
+  set_time_limit(120s)
+  shape = each(-0.2, 0.0, 0.3)
+  truth = 100.0 + pareto_excess(shape, 1.0 / (12.0 * 50.0))
+  options = Options { thresholds: [100.0] }
+  misses = misses_in_200(truth, seed => analyze(stormy_decade(shape, seed), 72h, options))
+
+  // This is 10, give or take three standard deviations.
+  expect 1 <= misses.too_low + misses.too_high <= 19
+}
+
+// An interval takes the threshold as given, so a poor choice of one adds misses. These seeds are
+// unlucky: over 2,000, about 8 in 100 miss, against 6 with the threshold given.
+test "choosing the threshold for Pareto storms costs as many misses as the README says" {
+  set_time_limit(120s)
+  (shape, expected) = each(
+    (-0.2, Misses { too_low: 12, too_high: 7 }),
+    (0.0, Misses { too_low: 12, too_high: 12 }),
+    (0.3, Misses { too_low: 9, too_high: 15 }),
+  )
+
+  truth = 100.0 + pareto_excess(shape, 1.0 / (12.0 * 50.0))
+  expect misses_in_200(truth, seed => analyze(stormy_decade(shape, seed), 72h)) == expected
+}
+
+// This records a shortfall: 95% would mean about 10 misses, but that only holds for Pareto tails.
+// The counts are exact so that they can't grow unnoticed, and so that README.md's stay true.
+test "on bell-shaped load, intervals are too low as often as the README says" {
+  set_time_limit(120s)
+  (correlation, gap_days, truth, expected) = each(
+    (0.7, 3, 119.22, Misses { too_low: 26, too_high: 2 }),
+    (0.0, 0, 119.34, Misses { too_low: 64, too_high: 2 }),
+  )
+
+  expect true_bell_period(truth, correlation, gap_days).is_near(50.0, 0.5)
+  expect misses_in_200(truth, seed => analyze(bell_decade(correlation, seed), 24h * gap_days))
+    == expected
+}
+
 test "about 95 in 100 intervals hold the true chance that a growing load passes a capacity" {
   set_time_limit(120s)
   truth = share_passing(210.0)
@@ -168,17 +179,6 @@ test "about 95 in 100 intervals hold the true chance that a growing load passes 
 
   // This is 190, give or take three standard deviations.
   expect 181 <= held <= 199
-}
-
-// The true chance that bell-shaped load with independent days passes a capacity, as it grows daily.
-fn true_bell_chance(capacity: F64, horizon: Int, growth: F64) -> F64 {
-  var never_passed = 1.0
-  for day in 1..=horizon * 1461 / 4 {
-    score = (capacity / (1.0 + growth).pow(F64(day) / 365.25) - 100.0) / 5.0
-    never_passed *= 1.0 - (score / 2.0.sqrt()).erfc() / 2.0
-  }
-
-  1.0 - never_passed
 }
 
 test "on bell-shaped load that grows fast, a typical capacity for 10% has about that chance" {
