@@ -31,6 +31,16 @@ test "the order of the readings doesn't matter" {
   expect analyze(readings, 2h) == before
 }
 
+test "readings may share a time, and may be from before 1970" {
+  days = [-400, -400, -400, -100, 0, 0, 300, 700, 700]
+  values = [3.0, 9.0, 4.0, 2.0, 1.0, 6.0, 4.0, 15.0, 0.0]
+  readings = List.filled_by(9, at => Reading { time: hour(24 * days[at]), value: values[at] })
+  analysis = analyze(readings, 0s, Options { min_episodes: 3, thresholds: [0.0] })
+  expect analysis.episodes.map(episode => episode.peak.value) == [9.0, 2.0, 6.0, 4.0, 15.0]
+  expect analysis.record_years.to_fixed(4) == "3.0116"
+  expect analysis.level(10.0).value.to_fixed(3) == "14.097"
+}
+
 test "the record lasts from its first reading to its last, unless the caller says otherwise" {
   readings = hourly(ideal_excesses(0.0, 101))
   expect analyze(readings, 0s).record_years == 100.0 / 8766.0
@@ -120,6 +130,28 @@ test "bad input is refused" {
   expect analyze(readings, 0s, Options { thresholds: [] }) fails :invalid_thresholds
   expect analyze(readings, 0s, Options { thresholds: [1.0, bad] }) fails :invalid_thresholds
   expect analyze(readings, 0s, Options { record_length: 0s }) fails :invalid_record_length
+}
+
+test "of several invalid inputs, each is named in turn as those before it are put right" {
+  readings = hourly([1.0, F64.nan()])
+  (mended, reason) = each(
+    (0, "the quiet gap is negative"),
+    (1, "min_episodes has to be at least 3"),
+    (2, "record_length has to be positive"),
+    (3, "thresholds has to be one or more finite numbers"),
+    (4, "growth has to be from -0.5 to 1"),
+    (5, "the reading at index 1 isn't a finite number"),
+  )
+
+  quiet_gap = if mended < 1 { -1s } else { 72h }
+  options = Options {
+    min_episodes: if mended < 2 { 2 } else { 3 },
+    record_length: if mended < 3 { 0s } else { year },
+    thresholds: [if mended < 4 { F64.nan() } else { 0.0 }],
+    growth: if mended < 5 { 2.0 } else { 0.0 },
+  }
+
+  expect analyze(readings, quiet_gap, options) fails problem and "{problem}" == reason
 }
 
 // Coarse steps

@@ -1,8 +1,8 @@
 // Restating a record that grew at today's load.
 
 import random
-import ../extremes { Options, Reading, analyze }
-import ../src/samples { hour, seasonal, with_growth }
+import ../extremes { Options, Reading, analyze, year }
+import ../src/samples { drawn_decade, hour, seasonal, with_growth }
 import ./records { grown_analysis, grown_record }
 
 test "a record that grew is fitted at today's load" {
@@ -34,6 +34,19 @@ test "the caller's thresholds are at today's load, whatever the growth or the re
   rng.shuffle(edit readings)
   analysis = analyze(readings, 72h, Options { growth: rate, thresholds: [120.0] })
   expect analysis.episodes.size == 64 and analysis.level(50.0).value.to_fixed(2) == "132.44"
+}
+
+test "a shrinking load with an outage gets its chance and its capacity" {
+  loads = with_growth(drawn_decade(11, (_, draw) => 60.0 + 5.0 * draw), -0.02)
+  options = Options { growth: -0.02, record_length: year * 9 }
+  analysis = analyze(loads[..1000] + loads[1365..], 72h, options)
+  expect analysis.tail().threshold.to_fixed(3) == "71.875" and analysis.episodes.size == 229
+  expect "{analysis.chance_of_passing(100.0, 5, confidence: 0.9)}"
+    == "5-year chance of passing 100: 6.2178% (90% interval 0.42155% to 34.982%)"
+  expect "{analysis.capacity_for(0.1, 5, confidence: 0.9)}"
+    == "5-year capacity for a 10% chance: 98.844 (90% interval 95.547 to 106.05)"
+  expect "{analysis.capacity_for(0.1, 5, confidence: 0.9, unit: 2.5)}"
+    == "5-year capacity for a 10% chance, in units of 2.5: 100.00 (90% interval 95.000 to 107.50)"
 }
 
 test "an invalid growth is refused, and so is a reading that overflows when it's restated" {

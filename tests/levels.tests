@@ -92,3 +92,10 @@ test "a capacity under the threshold, or that's not a number, is refused" {
     and problem == :under_threshold(tail.threshold)
     and "{problem}" == "that capacity is under the threshold of 108.25, where the tail says nothing"
 }
+
+test "the refusal of an invalid period or capacity says what it has to be" {
+  analysis = heavy_analysis()
+  expect analysis.level(0.0) fails problem and "{problem}" == "years has to be positive and finite"
+  expect analysis.tail().return_period(F64.nan()) fails problem
+    and "{problem}" == "capacity has to be a number"
+}

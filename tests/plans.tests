@@ -138,6 +138,19 @@ test "capacity_for refuses an invalid number" {
   ) fails :invalid_growth
 }
 
+test "capacity_for names each invalid number in turn, as those before it are put right" {
+  (horizon, future_growth, confidence, unit, reason) = each(
+    (0, 3.0, 2.0, 0.0, "horizon has to be from 1 to 100 years"),
+    (10, 3.0, 2.0, 0.0, "future_growth has to be from -0.5 to 1"),
+    (10, 0.0, 2.0, 0.0, "confidence has to be above 0 and below 1"),
+    (10, 0.0, 0.95, 0.0, "unit has to be positive and finite"),
+    (10, 0.0, 0.95, 25.0, "chance has to be above 0 and below 1"),
+  )
+
+  expect heavy_analysis().capacity_for(2.0, horizon, confidence, future_growth, unit) fails problem
+    and "{problem}" == reason
+}
+
 test "a problem with an invalid number names it" {
   (problem, name): (PlanProblem, Text) = each(
     (:invalid_horizon, "horizon"),

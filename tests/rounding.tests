@@ -32,6 +32,17 @@ test "one stray among rounded readings doesn't make a level absurd" {
   for seed in 101..=140 { expect 15.0 <= level_of(with_stray(seed, stray)) <= 30.0 }
 }
 
+test "a stray reading just under a step is bunched with it, so thresholds stay between steps" {
+  analysis = analyze(with_stray(120, 14.99), 72h)
+  trials = analysis.evidence.trials
+  expect trials.map(trial => trial.threshold.round_to(9)) == [12.5, 13.5, 14.495]
+  expect trials.map(trial => trial.episode_count) == [236, 116, 42]
+  expect analysis.evidence.chosen == 0
+  expect "{analysis.level(50.0)}".starts_with(
+    "50-year level: 20.067 (95% interval 18.840 to 22.812)"
+  )
+}
+
 test "a small growth on rounded readings doesn't make a level absurd" {
   growth = each(0.0001, 0.001, 0.002)
   expect 18.0 <= level_of(whole_numbers(134), growth) <= 22.0

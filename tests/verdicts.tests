@@ -114,6 +114,17 @@ test "forty clear episodes aren't too few, however many local peaks each has" {
   for seed in 101..=140 { expect analyze(spells_record(seed), 24h) succeeds }
 }
 
+test "if every usual threshold leaves too few episodes, one that leaves enough is added" {
+  analysis = analyze(spells_record(140), 24h)
+  trials = analysis.evidence.trials
+  expect trials.size == 15 and analysis.evidence.chosen == 0
+  expect trials[0].threshold.to_fixed(3) == "50.948" and trials[0].episode_count == 40
+  expect trials[1..].all(trial => trial.outcome == :too_few_episodes)
+  expect "{analysis.level(50.0)}".starts_with(
+    "50-year level: 179.33 (95% interval 145.47 to 437.80)"
+  )
+}
+
 test "a refusal gives the most episodes that any threshold leaves, or any of the caller's" {
   (thresholds, most): (List<F64>?, Int) = each((none, 59), ([50.0], 40))
   expect analyze(spells_record(140), 24h, Options { min_episodes: 60, thresholds }) fails problem

@@ -227,6 +227,15 @@ test "the warning of a heavy tail comes just before that of coarse rounding" {
     == [:far_beyond_record, :unconfirmed_threshold, :heavy_tail, :coarse_readings]
 }
 
+test "a heavy tail whose meter tops out gets both warnings, with the ceiling's first" {
+  readings = ideal_record(rarity => min(rarity, 365.0 / 39.5).pow(3.0).round())
+  analysis = analyze(readings, 72h, Options { thresholds: [1.5] })
+  expect analysis.tail().shape.to_fixed(3) == "2.220" and analysis.episodes.size == 319
+  expect analysis.episodes.count(episode => episode.peak.value == 789.0) == 40
+  expect analysis.level(50.0).warnings
+    == [:far_beyond_record, :unconfirmed_threshold, :abrupt_ceiling, :heavy_tail]
+}
+
 test "a chance and a capacity carry the warnings of an abrupt ceiling and of coarse readings" {
   (analysis, warning): (Analysis, Warning) = each(
     (ideal_decade(-0.7, 200), :abrupt_ceiling),
