@@ -3,32 +3,33 @@
 
 pub module
 
+import ./src/answers
 import ./src/episodes { Restated }
 import ./src/evidence
 import ./src/growth { in_years, is_valid_growth, restate }
+import ./src/interval
 import ./src/ladder
-import ./src/levels
 import ./src/likelihood { Fit }
 import ./src/outlook { Outlook }
-import ./src/plans
 import ./src/tail
 import ./src/ties
 import ./src/units { Unit }
+import ./src/warnings
 
 pub type Reading = episodes.Reading
 pub type Episode = episodes.Episode
 pub type Tail = tail.Tail
-pub type Interval = likelihood.Interval
+pub type Interval = interval.Interval
 pub type Evidence = evidence.Evidence
 pub type Trial = evidence.Trial
 pub type Outcome = evidence.Outcome
 pub type Shape = evidence.Shape
-pub type Level = levels.Level
-pub type Warning = levels.Warning
+pub type Level = answers.Level
+pub type Warning = warnings.Warning
 pub type LevelProblem = tail.LevelProblem
 pub type CapacityProblem = tail.CapacityProblem
-pub type Chance = plans.Chance
-pub type Capacity = plans.Capacity
+pub type Chance = answers.Chance
+pub type Capacity = answers.Capacity
 pub type PlanProblem = outlook.PlanProblem
 pub type TooLow = outlook.TooLow
 

@@ -5,7 +5,7 @@
 // episodes.
 
 import ./figures { Figures, figures_to_tell_apart, number_text }
-import ./likelihood { Interval }
+import ./interval { Interval }
 
 // A fitted shape, and its 95% interval.
 pub data Shape { value: F64, interval: Interval }

@@ -4,6 +4,7 @@
 // It uses Grimshaw's reduction. Among the tails that share a ratio of shape to scale, one pass over
 // the peaks gives the likelihood of them all, so only that ratio has to be searched.
 
+import ./interval { Interval }
 import ./outlook { Outlook, PlanProblem, chance_of_any, months_per_year }
 import ./search
 import ./tail { LevelProblem, Tail }
@@ -17,10 +18,6 @@ const last_bend = bends[bends.size - 1]
 
 // The log of a count of episodes that's too small for a float, and so gives a chance of zero.
 const log_of_none = -800.0
-
-pub data Interval { low: F64, high: F64 }
-
-pub fn Interval.has(self, value: F64) -> Bool { @low <= value <= @high }
 
 pub type Fit {
   pub readonly tail: Tail,

@@ -1,7 +1,23 @@
-// What a caller gets when it plans a capacity, and how that reads.
+// The three answers that a caller can get, and how they read.
 
-import ./levels { Warning, estimate_text }
-import ./likelihood { Interval }
+import ./figures { figures_to_tell_apart, multiple_text, number_text }
+import ./interval { Interval }
+import ./warnings { Warning }
+
+// `value` is passed by one episode in `years`, on average. Its text includes its warnings.
+pub data Level {
+  years: F64,
+  value: F64,
+  confidence: F64,
+  interval: Interval,
+  warnings: List<Warning>,
+}
+
+pub Level is Shown {
+  fn text(self) -> Text {
+    "{@years}-year level: {estimate_text(@value, @interval, @confidence, @warnings)}"
+  }
+}
 
 // `value` is the chance that `capacity` is passed within `horizon` years. It and its interval are
 // shares of 1, and only its text gives percentages. That text includes its warnings.
@@ -50,4 +66,32 @@ fn as_percent(chance: F64) -> F64 {
   percent = F64.from_decimal(digits, exponent + 2)
   rounded = percent.round_to(10)
   if rounded < 100.0 and rounded.is_near(percent, 1e-6 * percent) { rounded } else { percent }
+}
+
+// An estimate, followed by its interval and its warnings. `suffix` follows each of the three
+// numbers, and `unit` is what they're whole numbers of.
+fn estimate_text(
+  value: F64,
+  interval: Interval,
+  confidence: F64,
+  warnings: [Warning],
+  suffix: Str = "",
+  unit: F64? = none,
+) -> Text {
+  percent = (confidence * 100.0).round_to(10)
+  numbers = [interval.low, value, interval.high]
+  figures = figures_to_tell_apart(numbers)
+  texts = numbers.map(number => {
+    digits = if unit is some(size) {
+      multiple_text(number, size, figures)
+    } else {
+      number_text(number, figures)
+    }
+
+    digits + suffix
+  })
+
+  var line = "{texts[1]} ({percent}% interval {texts[0]} to {texts[2]})"
+  for warning in warnings { line.add("; warning: {warning}") }
+  line
 }
