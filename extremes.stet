@@ -11,6 +11,7 @@ import ./src/interval
 import ./src/ladder
 import ./src/likelihood { Fit }
 import ./src/outlook { Outlook }
+import ./src/plan_intervals
 import ./src/tail
 import ./src/ties
 import ./src/units { Unit }
@@ -403,7 +404,7 @@ pub fn Analysis.chance_of_passing(
   value = ahead.chance(capacity)
   var warnings = @plan_warnings(ahead, capacity)
   if value == 0.0 { warnings.push(:never_reached) }
-  interval = @fit.chance_interval(ahead, capacity, confidence)
+  interval = plan_intervals.of_chance(@fit, ahead, capacity, confidence)
   Chance { capacity, horizon, value, confidence, interval, warnings }
 }
 
@@ -447,7 +448,7 @@ pub fn Analysis.capacity_for(
   if not (0.0 < confidence < 1.0) { fail :invalid_confidence }
   if unit is some(size) and Unit.of(size) is none { fail :invalid_unit }
   value = ahead.capacity(chance)
-  interval = @fit.capacity_interval(ahead, chance, confidence)
+  interval = plan_intervals.of_capacity(@fit, ahead, chance, confidence)
   warnings = @plan_warnings(ahead, value)
   exact = Capacity { chance, horizon, value, confidence, interval, warnings }
   size = unit else return exact

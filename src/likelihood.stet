@@ -1,11 +1,8 @@
 // Fits a generalized Pareto tail to peaks by maximum likelihood, and finds profile-likelihood
-// intervals for its shape, its levels and the plans that are made from it.
-//
-// It uses Grimshaw's reduction. Among the tails that share a ratio of shape to scale, one pass over
-// the peaks gives the likelihood of them all, so only that ratio has to be searched.
+// intervals for its shape and its levels. Each search goes through the tails a family at a time.
 
+import ./family { Family, Side }
 import ./interval { Interval }
-import ./outlook { Outlook, PlanProblem, chance_of_any, months_per_year }
 import ./search
 import ./tail { LevelProblem, Tail }
 import ./ties
@@ -14,10 +11,7 @@ import ./ties
 // the unit. Every bend gives a tail that reaches the largest peak. These are densest around the
 // exponential tail at 0, and run from a ceiling within 1e-12 of that peak to the end of the floats.
 const bends: List<F64> = List.filled_by(57, step => (F64(step - 20) / 5.0).sinh())
-const last_bend = bends[bends.size - 1]
-
-// The log of a count of episodes that's too small for a float, and so gives a chance of zero.
-const log_of_none = -800.0
+pub const last_bend = bends[bends.size - 1]
 
 pub type Fit {
   pub readonly tail: Tail,
@@ -98,73 +92,8 @@ pub fn Fit.level_interval(self, years: F64, confidence: F64) -> Interval fails L
   })
 }
 
-// The range of a capacity's chance, over the same tails as a level's interval.
-pub fn Fit.chance_interval(self, outlook: Outlook, capacity: F64, confidence: F64) -> Interval
-    fails PlanProblem {
-  claim succeeds == (outlook.chance(capacity) succeeds)
-  claim if succeeds and not outlook.chance(capacity).is_nan() {
-    not (outlook.chance(capacity) < result.low) and not (outlook.chance(capacity) > result.high)
-  }
-
-  chance = outlook.chance(capacity)
-  logs = @interval(log_count_for(chance), confidence, (family, budget, side) => {
-    log_count = @furthest_log_count(outlook, capacity, family, budget, side)
-
-    // Many families may have no chance at all, and a search would stall where they're level. So
-    // they slope up toward the heavier tails, of which only the last few may reach the capacity.
-    if log_count < log_of_none { log_of_none + family.ratio.log1p() - last_bend } else { log_count }
-  })
-
-  Interval {
-    low: min(chance, chance_of_any(logs.low.exp())),
-    high: max(chance, chance_of_any(logs.high.exp())),
-  }
-}
-
-// The range of the capacity for a chance, over the same tails as a level's interval.
-pub fn Fit.capacity_interval(self, outlook: Outlook, chance: F64, confidence: F64) -> Interval
-    fails PlanProblem {
-  claim succeeds == (outlook.capacity(chance) succeeds)
-  claim if succeeds { result.low <= outlook.capacity(chance) <= result.high }
-
-  allowed = log_count_for(chance)
-  @interval(outlook.capacity(chance), confidence, (family, budget, side) => {
-    search.lowest_where(capacity => {
-      @furthest_log_count(outlook, capacity, family, budget, side) <= allowed
-    })
-  })
-}
-
-// The log of how many episodes are expected, if this is the chance of at least one.
-fn log_count_for(chance: F64) -> F64 { (-(-chance).log1p()).ln() }
-
-// The log of the most or fewest episodes that a family's plausible tails expect to pass a capacity
-// within the horizon.
-fn Fit.furthest_log_count(
-  self,
-  outlook: Outlook,
-  capacity: F64,
-  family: Family,
-  budget: F64,
-  side: Side,
-) -> F64 {
-  reaches = outlook.factors.map(factor => @reach_at(capacity / factor, family.ratio))
-  nearest = reaches.min() else panic("a horizon has a month")
-  if not nearest.is_finite() { return -nearest }
-
-  // The months are added up as multiples of the worst, so that the sum can't underflow.
-  log_rate = (@tail.episodes_per_year / F64(months_per_year)).ln()
-  family.furthest(budget, side, (scale, shift) => {
-    multiple = reaches.sum(reach => ((nearest - reach) / scale).exp())
-
-    // The search would take an overflow for a tail that isn't defined.
-    rarity = (nearest / scale).clamp(-F64.max_value(), F64.max_value())
-    log_rate + shift - rarity + multiple.ln()
-  })
-}
-
 // The reverse of `level_at`. It's infinite for a level that's beyond an end of the family's tails.
-fn Fit.reach_at(self, level: F64, ratio: F64) -> F64 {
+pub fn Fit.reach_at(self, level: F64, ratio: F64) -> F64 {
   height = level - @tail.threshold
   half_height = level / 2.0 - @tail.threshold / 2.0
   excess = if height.is_finite() { height / @unit } else { half_height / @unit * 2.0 }
@@ -190,14 +119,9 @@ fn Fit.level_at(self, reach: F64, ratio: F64) -> F64 {
   2.0 * (@tail.threshold / 2.0 + half_height)
 }
 
-table Side | sign: F64 {
-  lower    | -1.0
-  upper    | 1.0
-}
-
 // Returns the range of a quantity over the tails that a likelihood-ratio test doesn't reject.
 // `furthest` gives its extreme within one family, for a budget of log-likelihood to lose.
-fn Fit.interval(
+pub fn Fit.interval(
   self,
   estimate: F64,
   confidence: F64,
@@ -263,87 +187,4 @@ fn allowed_loss(confidence: F64) -> F64 {
   }
 
   high * high
-}
-
-// The tails whose shape is `ratio` times their scale. The likeliest has `free_scale` and
-// `free_likelihood`. Each other one is named by its "shrink", which is ln(free_scale / its scale).
-type Family { ratio: F64, free_scale: F64, free_likelihood: F64 }
-
-fn Family.new(excesses: [F64], bend: F64) -> Family {
-  ratio = bend.expm1()
-  total = if ratio == 0.0 {
-    excesses.sum()
-  } else {
-    excesses.sum(excess => (ratio * excess).log1p()) / ratio
-  }
-
-  free_scale = total / F64(excesses.size)
-  Family { ratio, free_scale, free_likelihood: -free_scale.ln() - ratio * free_scale - 1.0 }
-}
-
-fn Family.scale(self, shrink: F64) -> F64 { @free_scale * (-shrink).exp() }
-
-// The lowest shape is exact, so that two fits that both have it agree.
-fn Family.shape(self, shrink: F64) -> F64 {
-  if shrink <= @least_shrink() { -1.0 } else { @ratio * @scale(shrink) }
-}
-
-// The shrink that brings the shape up to -1. Lower shapes are left out, because they make the
-// likelihood of any peaks grow without limit as the ceiling nears the largest.
-fn Family.least_shrink(self) -> F64 {
-  if @ratio < 0.0 { (-@ratio * @free_scale).ln() } else { -F64.infinity() }
-}
-
-fn Family.best_shrink(self) -> F64 { max(@least_shrink(), 0.0) }
-fn Family.best_likelihood(self) -> F64 { @free_likelihood - loss(@best_shrink()) }
-
-// The shrinks that lose at most `budget`.
-fn Family.shrinks(self, budget: F64) -> Interval {
-  Interval {
-    low: max(shift_losing(budget, :lower), @least_shrink()),
-    high: shift_losing(budget, :upper),
-  }
-}
-
-fn Family.furthest_shape(self, budget: F64, side: Side) -> F64 {
-  shrinks = @shrinks(budget)
-  @shape(if side.sign * @ratio > 0.0 { shrinks.low } else { shrinks.high })
-}
-
-// `rarity` is the log of how many episodes the fitted rate expects in the return period. Within a
-// family, a level rises with its "reach", which is scale times rarity.
-fn Family.furthest_reach(self, rarity: F64, budget: F64, side: Side) -> F64 {
-  @furthest(budget, side, (scale, shift) => scale * (rarity + shift))
-}
-
-// Finds the best way to split the budget between moving the scale and moving the rate. `quantity`
-// is given a scale and a shift in the log of the rate, and has to rise with the shift.
-fn Family.furthest(self, budget: F64, side: Side, quantity: fn(F64, F64) -> F64) -> F64 {
-  shrinks = @shrinks(budget)
-  knots = [shrinks.low, (shrinks.low + shrinks.high) / 2.0, shrinks.high]
-  height = search.highest(knots, shrink => {
-    side.sign * quantity(@scale(shrink), shift_losing(budget - loss(shrink), side))
-  })
-
-  // A search that finds nothing rules nothing out.
-  side.sign * (height else F64.infinity())
-}
-
-// How much log-likelihood a shrink costs. The count of episodes is taken to be Poisson, and then a
-// shift in the log of their rate costs just the same.
-fn loss(shift: F64) -> F64 { shift.expm1() - shift }
-
-// Inverts `loss` on one side of zero, by Newton's method.
-fn shift_losing(budget: F64, side: Side) -> F64 {
-  // A budget that has been spent comes out a rounding error to either side of zero.
-  if budget < F64.epsilon() { return 0.0 }
-
-  var shift = side.sign * (2.0 * budget).sqrt()
-  for _ in 0..30 {
-    step = (loss(shift) - budget) / shift.expm1()
-    shift -= step
-    if step.abs() < 1e-9 { break }
-  }
-
-  shift
 }
