@@ -2,7 +2,7 @@
 
 import ./figures { limit_text }
 import ./growth { is_valid_growth }
-import ./search
+import ./search { Goal }
 import ./tail { Tail }
 import ./units { Unit }
 
@@ -106,7 +106,8 @@ pub spec fn Outlook.is_true_of(self, low: TooLow, capacity: F64) -> Bool {
 // The lowest capacity whose chance is at most this, or infinity if it's too large for a float. With
 // a unit, it's the lowest whole number of those, even if the one below is nearer.
 //
-// Like `Tail.bare_level`, this bisects, so that not even rounding can put two answers out of order.
+// Like `Tail.bare_level`, this searches, so that not even rounding can put two answers out of
+// order.
 pub fn Outlook.capacity(self, chance: F64, unit: Unit? = none) -> F64 fails PlanProblem {
   claim succeeds == (0.0 < chance < 1.0 and not (0.0 < @chance(@lowest_capacity()) < chance))
   claim if fails :too_likely(highest) { highest == @chance(@lowest_capacity()) }
@@ -123,10 +124,7 @@ pub fn Outlook.capacity(self, chance: F64, unit: Unit? = none) -> F64 fails Plan
   // At the limits of floats, even the lowest capacity may have no chance. A refusal would then
   // leave nothing to ask for, and that capacity keeps to any chance.
   if 0.0 < highest < chance { fail :too_likely(highest) }
-  found = F64.from_ordered_bits(
-    @bisect(chance, unit, lowest.ordered_bits(), F64.infinity().ordered_bits())
-  )
-  prove not found.is_nan()
+  found = search.lowest_meeting(SafeEnough { outlook: self, chance, unit }, lowest)
   proof more_is_covered_too(self, lowest, found)
   prove @keeps_to(as_bought(found, unit), chance)
   as_bought(found, unit)
@@ -136,20 +134,12 @@ fn as_bought(capacity: F64, unit: Unit?) -> F64 {
   if unit is some(size) { units.round_up(capacity, size) } else { capacity }
 }
 
-// Searches the floats from `low` to `high`, each of which is given by its `ordered_bits`.
-fn Outlook.bisect(self, chance: F64, unit: Unit?, low: u64, high: u64) -> u64 {
-  require low <= high
-  decreases high - low
+// A capacity that has at most this chance.
+data SafeEnough { outlook: read Outlook, chance: F64, unit: Unit? }
 
-  claim low <= result <= high
-  claim result == high or @keeps_to(as_bought(F64.from_ordered_bits(result), unit), chance)
-
-  if low == high { return low }
-  middle = low + (high - low) / 2
-  if @keeps_to(as_bought(F64.from_ordered_bits(middle), unit), chance) {
-    @bisect(chance, unit, low, middle)
-  } else {
-    @bisect(chance, unit, middle + 1, high)
+SafeEnough is Goal {
+  fn is_met_by(self, capacity: F64) -> Bool {
+    @outlook.keeps_to(as_bought(capacity, @unit), @chance)
   }
 }
 
@@ -198,7 +188,7 @@ pub fn Outlook.lowest_capacity(self) -> F64 {
     if lower < result { not @is_covered(lower, @horizon) }
   }
 
-  lowest = search.lowest_where(capacity => @first_year_under(capacity) is none)
+  lowest = search.lowest_meeting(Covered { outlook: self })
   prove every lower: F64 {
     if lower < lowest { not @is_covered(lower, @horizon) }
   } by {
@@ -208,6 +198,13 @@ pub fn Outlook.lowest_capacity(self) -> F64 {
   }
 
   lowest + 0.0
+}
+
+// A capacity that's under the threshold in no month.
+data Covered { outlook: read Outlook }
+
+Covered is Goal {
+  fn is_met_by(self, capacity: F64) -> Bool { @outlook.first_year_under(capacity) is none }
 }
 
 pub proof fn smaller_chance_is_never_lower(
@@ -224,35 +221,16 @@ pub proof fn smaller_chance_is_never_lower(
     outlook.capacity(smaller, unit) >= outlook.capacity(larger, unit)
   }
 
-  low = outlook.lowest_capacity().ordered_bits()
-  high = F64.infinity().ordered_bits()
-  bisection_keeps_order(outlook, smaller, larger, unit, low, high)
+  lowest = outlook.lowest_capacity()
+  easier = SafeEnough { outlook, chance: larger, unit }
+  harder = SafeEnough { outlook, chance: smaller, unit }
+  search.harder_is_never_lower(easier, harder, lowest)
   if unit is some(size) {
     units.rounding_keeps_order(
-      F64.from_ordered_bits(outlook.bisect(larger, unit, low, high)),
-      F64.from_ordered_bits(outlook.bisect(smaller, unit, low, high)),
+      search.lowest_meeting(easier, lowest),
+      search.lowest_meeting(harder, lowest),
       size,
     )
-  }
-}
-
-proof fn bisection_keeps_order(
-  outlook: Outlook,
-  smaller: F64,
-  larger: F64,
-  unit: Unit?,
-  low: u64,
-  high: u64,
-) {
-  require smaller <= larger and low <= high
-  decreases high - low
-
-  claim outlook.bisect(smaller, unit, low, high) >= outlook.bisect(larger, unit, low, high)
-
-  if low < high {
-    middle = low + (high - low) / 2
-    bisection_keeps_order(outlook, smaller, larger, unit, low, middle)
-    bisection_keeps_order(outlook, smaller, larger, unit, middle + 1, high)
   }
 }
 

@@ -4,7 +4,7 @@ import ./family { Family, Side }
 import ./interval { Interval }
 import ./likelihood { Fit, last_bend }
 import ./outlook { Outlook, PlanProblem, chance_of_any, months_per_year }
-import ./search
+import ./search { Goal }
 
 // The log of a count of episodes that's too small for a float, and so gives a chance of zero.
 const log_of_none = -800.0
@@ -40,10 +40,24 @@ pub fn of_capacity(fit: Fit, outlook: Outlook, chance: F64, confidence: F64) -> 
 
   allowed = log_count_for(chance)
   fit.interval(outlook.capacity(chance), confidence, (family, budget, side) => {
-    search.lowest_where(capacity => {
-      furthest_log_count(fit, outlook, capacity, family, budget, side) <= allowed
-    })
+    search.lowest_meeting(SeldomPassed { fit, outlook, family, budget, side, allowed })
   })
+}
+
+// A capacity whose `furthest_log_count` is at most `allowed`.
+data SeldomPassed {
+  fit: read Fit,
+  outlook: read Outlook,
+  family: Family,
+  budget: F64,
+  side: Side,
+  allowed: F64,
+}
+
+SeldomPassed is Goal {
+  fn is_met_by(self, capacity: F64) -> Bool {
+    furthest_log_count(@fit, @outlook, capacity, @family, @budget, @side) <= @allowed
+  }
 }
 
 // The log of how many episodes are expected, if this is the chance of at least one.

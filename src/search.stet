@@ -50,23 +50,66 @@ fn climb(start: Point, from: F64, to: F64, height_at: fn(F64) -> F64) -> Point {
   best
 }
 
-// Returns the lowest float that's enough, or infinity if no finite one is. Every float above one
-// that's enough has to be enough too.
-pub fn lowest_where(is_enough: fn(F64) -> Bool) -> F64 {
-  claim not result.is_nan()
-  claim result == F64.infinity() or is_enough(result)
-  claim result == -F64.infinity() or not is_enough(F64.from_ordered_bits(result.ordered_bits() - 1))
+// A test that numbers pass from some point up. It's a trait and not a closure, because a proof
+// can't tell that a lemma's closure is the same as the code's.
+pub trait Goal { is_met_by(self, number: F64) -> Bool }
 
-  var low = (-F64.infinity()).ordered_bits(), high = F64.infinity().ordered_bits()
-  while low < high {
-    invariant (-F64.infinity()).ordered_bits() <= low <= high <= F64.infinity().ordered_bits()
-    invariant high == F64.infinity().ordered_bits() or is_enough(F64.from_ordered_bits(high))
-    invariant low == (-F64.infinity()).ordered_bits()
-      or not is_enough(F64.from_ordered_bits(low - 1))
+// Returns the lowest float from `least` up that meets the goal, or infinity if no finite one does.
+//
+// If rounding makes a goal waver, the float that's found still meets it, and a harder goal still
+// never gets a lower one: two searches take the same steps until they part, and then it goes up.
+pub fn lowest_meeting<G: Goal>(goal: G, least: F64 = -F64.infinity()) -> F64 {
+  proved require not least.is_nan()
 
-    middle = low + (high - low) / 2
-    if is_enough(F64.from_ordered_bits(middle)) { high = middle } else { low = middle + 1 }
+  claim result >= least
+  claim result == F64.infinity() or goal.is_met_by(result)
+  claim result == least or not goal.is_met_by(F64.from_ordered_bits(result.ordered_bits() - 1))
+
+  F64.from_ordered_bits(bisect(goal, least.ordered_bits(), F64.infinity().ordered_bits()))
+}
+
+// Searches the floats from `low` to `high`, each of which is given by its `ordered_bits`.
+fn bisect<G: Goal>(goal: G, low: u64, high: u64) -> u64 {
+  require low <= high
+  decreases high - low
+
+  claim low <= result <= high
+  claim result == high or goal.is_met_by(F64.from_ordered_bits(result))
+  claim result == low or not goal.is_met_by(F64.from_ordered_bits(result - 1))
+
+  if low == high { return low }
+  middle = low + (high - low) / 2
+  if goal.is_met_by(F64.from_ordered_bits(middle)) {
+    bisect(goal, low, middle)
+  } else {
+    bisect(goal, middle + 1, high)
+  }
+}
+
+pub proof fn harder_is_never_lower<G: Goal>(easier: G, harder: G, least: F64) {
+  require not least.is_nan()
+  require every number: F64 {
+    if harder.is_met_by(number) { easier.is_met_by(number) }
   }
 
-  F64.from_ordered_bits(high)
+  claim lowest_meeting(easier, least) <= lowest_meeting(harder, least)
+
+  bisection_keeps_order(easier, harder, least.ordered_bits(), F64.infinity().ordered_bits())
+}
+
+proof fn bisection_keeps_order<G: Goal>(easier: G, harder: G, low: u64, high: u64) {
+  require low <= high
+  require every number: F64 {
+    if harder.is_met_by(number) { easier.is_met_by(number) }
+  }
+
+  decreases high - low
+
+  claim bisect(easier, low, high) <= bisect(harder, low, high)
+
+  if low < high {
+    middle = low + (high - low) / 2
+    bisection_keeps_order(easier, harder, low, middle)
+    bisection_keeps_order(easier, harder, middle + 1, high)
+  }
 }

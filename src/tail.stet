@@ -1,6 +1,7 @@
 // A generalized Pareto tail, which relates how high a level is to how rarely it's passed.
 
 import ./figures { limit_text }
+import ./search { Goal }
 
 // Episodes pass `threshold` at a steady rate, and a peak is more than x above it with probability
 // (1 + shape * x / scale) ^ (-1 / shape). A negative shape means that peaks have a ceiling, and a
@@ -73,8 +74,8 @@ pub fn Tail.years_between(self, level: F64) -> F64 {
 // Returns the level that's passed once in `years` on average, or infinity if it's too large for a
 // float. It fails if episodes are rarer than that, since the level would be under the threshold.
 //
-// There's a formula for it, but nothing promises that its rounding keeps levels in order. Bisection
-// does: two searches take the same steps until they part, and then the rarer one goes up.
+// There's a formula for it, but nothing promises that its rounding keeps levels in order, and the
+// search does.
 pub fn Tail.bare_level(self, years: F64) -> F64 fails LevelProblem {
   require @threshold.is_finite()
 
@@ -87,28 +88,19 @@ pub fn Tail.bare_level(self, years: F64) -> F64 fails LevelProblem {
   check_years(years)
   shortest = 1.0 / @episodes_per_year
   if years < shortest { fail :too_common(shortest) }
-  F64.from_ordered_bits(@bisect(years, @threshold.ordered_bits(), F64.infinity().ordered_bits()))
+  search.lowest_meeting(RareEnough { tail: self, years }, @threshold)
 }
 
 pub fn check_years(years: F64) fails LevelProblem {
   if not years.is_finite() or years <= 0.0 { fail :invalid_years }
 }
 
-// Searches the floats from `low` to `high`, each of which is given by its `ordered_bits`.
-fn Tail.bisect(self, years: F64, low: u64, high: u64) -> u64 {
-  require @threshold.is_finite()
-  require @threshold.ordered_bits() <= low <= high <= F64.infinity().ordered_bits()
-  decreases high - low
+// A level that's passed at most once in `years`.
+data RareEnough { tail: Tail, years: F64 }
 
-  claim low <= result <= high
-  claim result == high or @years_between(F64.from_ordered_bits(result)) >= years
-
-  if low == high { return low }
-  middle = low + (high - low) / 2
-  if @years_between(F64.from_ordered_bits(middle)) >= years {
-    @bisect(years, low, middle)
-  } else {
-    @bisect(years, middle + 1, high)
+RareEnough is Goal {
+  fn is_met_by(self, level: F64) -> Bool {
+    level >= @tail.threshold and @tail.years_between(level) >= @years
   }
 }
 
@@ -119,25 +111,9 @@ pub proof fn rarer_is_never_lower(tail: Tail, commoner: F64, rarer: F64) {
     tail.bare_level(commoner) <= tail.bare_level(rarer)
   }
 
-  bisection_keeps_order(
-    tail,
-    commoner,
-    rarer,
-    tail.threshold.ordered_bits(),
-    F64.infinity().ordered_bits(),
+  search.harder_is_never_lower(
+    RareEnough { tail, years: commoner },
+    RareEnough { tail, years: rarer },
+    tail.threshold,
   )
-}
-
-proof fn bisection_keeps_order(tail: Tail, commoner: F64, rarer: F64, low: u64, high: u64) {
-  require tail.threshold.is_finite() and commoner <= rarer
-  require tail.threshold.ordered_bits() <= low <= high <= F64.infinity().ordered_bits()
-  decreases high - low
-
-  claim tail.bisect(commoner, low, high) <= tail.bisect(rarer, low, high)
-
-  if low < high {
-    middle = low + (high - low) / 2
-    bisection_keeps_order(tail, commoner, rarer, low, middle)
-    bisection_keeps_order(tail, commoner, rarer, middle + 1, high)
-  }
 }
