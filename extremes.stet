@@ -14,7 +14,7 @@ import ./src/outlook { Outlook }
 import ./src/plan_intervals
 import ./src/tail
 import ./src/ties
-import ./src/units { Unit }
+import ./src/units
 import ./src/warnings
 
 pub type Reading = episodes.Reading
@@ -426,7 +426,15 @@ pub fn Analysis.capacity_for(
       and (if unit is some(size) { size > 0.0 and size.is_finite() })
       and (@outlook(horizon, future_growth).capacity(chance) succeeds))
   claim if succeeds {
-    identical(result.value, @outlook(horizon, future_growth).capacity(chance, unit))
+    months = @outlook(horizon, future_growth)
+    identical(
+      result.value,
+      if unit is some(size) {
+        units.capacity(months, chance, size)
+      } else {
+        months.capacity(chance)
+      },
+    )
   }
 
   claim if succeeds { identical(result.unit, unit) }
@@ -446,18 +454,12 @@ pub fn Analysis.capacity_for(
 
   ahead = @outlook(horizon, future_growth)
   if not (0.0 < confidence < 1.0) { fail :invalid_confidence }
-  if unit is some(size) and Unit.of(size) is none { fail :invalid_unit }
+  checked_unit = units.checked(unit)
   value = ahead.capacity(chance)
   interval = plan_intervals.of_capacity(@fit, ahead, chance, confidence)
   warnings = @plan_warnings(ahead, value)
   exact = Capacity { chance, horizon, value, confidence, interval, warnings }
-  size = unit else return exact
-
-  // As for any interval, the ends take in the value, so that rounding can't leave it out.
-  bought = ahead.capacity(chance, size)
-  low = min(bought, units.round_down(interval.low, size))
-  high = max(bought, units.round_up(interval.high, size))
-  Capacity { ..exact, value: bought, interval: Interval { low, high }, unit }
+  if checked_unit is some(size) { units.as_bought(exact, ahead, size) } else { exact }
 }
 
 fn Analysis.outlook(self, horizon: Int, future_growth: F64?) -> Outlook fails PlanProblem {
@@ -625,17 +627,15 @@ pub proof fn a_smaller_chance_is_never_lower(
 
   claim if analysis.capacity_for(smaller, horizon, confidences.0, future_growth, unit) returns safer
       and analysis.capacity_for(larger, horizon, confidences.1, future_growth, unit) returns riskier
-      and units.is_under_limit(safer.value, unit) {
+      and (if unit is some(size) { units.is_under_limit(safer.value, size) }) {
     safer.value >= riskier.value
   }
 
   if analysis.outlook(horizon, future_growth) returns ahead {
-    outlook.smaller_chance_is_never_lower(
-      ahead,
-      smaller,
-      larger,
-      if unit is some(size) { Unit.of(size) } else { none },
-    )
+    outlook.smaller_chance_is_never_lower(ahead, smaller, larger)
+    if smaller > 0.0 and units.checked(unit) returns some(size) {
+      units.smaller_chance_is_never_lower(ahead, smaller, larger, size)
+    }
   }
 }
 

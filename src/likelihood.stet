@@ -8,7 +8,7 @@ import ./tail { LevelProblem, Tail }
 import ./ties
 
 // The search runs over a tail's "bend", which is ln(1 + shape / scale) when the largest excess is
-// the unit. Every bend gives a tail that reaches the largest peak. These are densest around the
+// taken as 1. Every bend gives a tail that reaches the largest peak. These are densest around the
 // exponential tail at 0, and run from a ceiling within 1e-12 of that peak to the end of the floats.
 const bends: List<F64> = List.filled_by(57, step => (F64(step - 20) / 5.0).sinh())
 pub const last_bend = bends[bends.size - 1]
@@ -16,9 +16,9 @@ pub const last_bend = bends[bends.size - 1]
 pub type Fit {
   pub readonly tail: Tail,
 
-  // How far each peak is above the threshold, in units of the largest excess.
+  // How far each peak is above the threshold, as a share of the largest excess.
   excesses: List<F64>,
-  unit: F64,
+  largest_excess: F64,
 
   // The bends at which the likelihood has a local maximum.
   summits: List<F64>,
@@ -40,9 +40,9 @@ pub fn fit(peaks: [F64], threshold: F64, record_years: F64) -> Fit? {
     identical(found.tail.episodes_per_year, F64(peaks.size) / record_years)
   }
 
-  unit = (try peaks.max()) - threshold
-  if not unit.is_finite() or ties.are_nearly_all_equal(peaks, threshold) { return none }
-  excesses = peaks.map(peak => (peak - threshold) / unit)
+  largest_excess = (try peaks.max()) - threshold
+  if not largest_excess.is_finite() or ties.are_nearly_all_equal(peaks, threshold) { return none }
+  excesses = peaks.map(peak => (peak - threshold) / largest_excess)
 
   summits = search.summits(bends, bend => Family(excesses, bend).best_likelihood())
   best = try summits.max_by(summit => summit.height)
@@ -50,7 +50,7 @@ pub fn fit(peaks: [F64], threshold: F64, record_years: F64) -> Fit? {
 
   family = Family(excesses, best.at)
   shrink = family.best_shrink()
-  scale = family.scale(shrink) * unit
+  scale = family.scale(shrink) * largest_excess
   if scale == 0.0 or not scale.is_finite() { return none }
   if has_collapsed(family.scale(shrink), excesses) { return none }
 
@@ -62,7 +62,7 @@ pub fn fit(peaks: [F64], threshold: F64, record_years: F64) -> Fit? {
       episodes_per_year: F64(peaks.size) / record_years,
     },
     excesses,
-    unit,
+    largest_excess,
     summits: summits.map(summit => summit.at),
     likelihood: best.height,
   }
@@ -96,24 +96,29 @@ pub fn Fit.level_interval(self, years: F64, confidence: F64) -> Interval fails L
 pub fn Fit.reach_at(self, level: F64, ratio: F64) -> F64 {
   height = level - @tail.threshold
   half_height = level / 2.0 - @tail.threshold / 2.0
-  excess = if height.is_finite() { height / @unit } else { half_height / @unit * 2.0 }
+  excess = if height.is_finite() {
+    height / @largest_excess
+  } else {
+    half_height / @largest_excess * 2.0
+  }
+
   if ratio == 0.0 { return excess }
   if ratio * excess <= -1.0 { return F64.infinity().copysign(excess) }
   if (ratio * excess).is_finite() { return (ratio * excess).log1p() / ratio }
-  ((2.0 * ratio.abs()).ln() + half_height.abs().ln() - @unit.ln()) / ratio
+  ((2.0 * ratio.abs()).ln() + half_height.abs().ln() - @largest_excess.ln()) / ratio
 }
 
 // The level that a reach stands for, in the family with this ratio.
 fn Fit.level_at(self, reach: F64, ratio: F64) -> F64 {
   excess = if ratio == 0.0 { reach } else { (ratio * reach).expm1() / ratio }
-  level = @tail.threshold + @unit * excess
+  level = @tail.threshold + @largest_excess * excess
   if level != F64.infinity() { return level }
 
-  // A small unit or a low threshold may bring it back within the floats.
+  // Small excesses or a low threshold may bring it back within the floats.
   half_height = if excess.is_finite() {
-    @unit / 2.0 * excess
+    @largest_excess / 2.0 * excess
   } else {
-    (ratio * reach + @unit.ln() - (2.0 * ratio).ln()).exp()
+    (ratio * reach + @largest_excess.ln() - (2.0 * ratio).ln()).exp()
   }
 
   2.0 * (@tail.threshold / 2.0 + half_height)

@@ -183,15 +183,15 @@ test "a shape or an interval's end is either exactly -1 or clearly above it" {
   }
 }
 
-test "an interval that fits in a float is found, even if its count of units doesn't" {
+test "an interval that fits in a float is found, even if its ratio to the largest excess doesn't" {
   found = fitted(ideal_excesses(2.0, 500).map(excess => excess * 1e-200))
   interval = found.level_interval(1e200, 0.95)
   expect interval.low < found.tail.bare_level(1e200) and interval.high.is_finite()
 }
 
-test "a finite level is never its own lower end, at any size of unit, threshold and period" {
-  (threshold, unit) = each((0.0, 1e-300), (0.0, 1e-100), (0.0, 1.0), (-1.5e308, 1e300))
-  peaks = ideal_excesses(each(0.5, 1.0, 2.0), 2000).map(excess => threshold + unit * excess)
+test "a finite level is never its own lower end, at any size of scale, threshold and period" {
+  (threshold, scale) = each((0.0, 1e-300), (0.0, 1e-100), (0.0, 1.0), (-1.5e308, 1e300))
+  peaks = ideal_excesses(each(0.5, 1.0, 2.0), 2000).map(excess => threshold + scale * excess)
   found = fit(peaks, threshold, 10.0) else panic("the sample has a fit")
   for level in [1e10, 1e100, 1e300, 1.5e308] {
     years = found.tail.return_period(level)

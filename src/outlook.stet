@@ -4,7 +4,6 @@ import ./figures { limit_text }
 import ./growth { is_valid_growth }
 import ./search { Goal }
 import ./tail { Tail }
-import ./units { Unit }
 
 // `year` is the first, from 1, with a month in which the capacity is under the threshold. `lowest`
 // is the lowest capacity that may be asked about over the whole horizon.
@@ -103,12 +102,11 @@ pub spec fn Outlook.is_true_of(self, low: TooLow, capacity: F64) -> Bool {
     }
 }
 
-// The lowest capacity whose chance is at most this, or infinity if it's too large for a float. With
-// a unit, it's the lowest whole number of those, even if the one below is nearer.
+// The lowest capacity whose chance is at most this, or infinity if it's too large for a float.
 //
 // Like `Tail.bare_level`, this searches, so that not even rounding can put two answers out of
 // order.
-pub fn Outlook.capacity(self, chance: F64, unit: Unit? = none) -> F64 fails PlanProblem {
+pub fn Outlook.capacity(self, chance: F64) -> F64 fails PlanProblem {
   claim succeeds == (0.0 < chance < 1.0 and not (0.0 < @chance(@lowest_capacity()) < chance))
   claim if fails :too_likely(highest) { highest == @chance(@lowest_capacity()) }
   claim if succeeds { not result.is_nan() and @is_covered(result, @horizon) }
@@ -124,26 +122,18 @@ pub fn Outlook.capacity(self, chance: F64, unit: Unit? = none) -> F64 fails Plan
   // At the limits of floats, even the lowest capacity may have no chance. A refusal would then
   // leave nothing to ask for, and that capacity keeps to any chance.
   if 0.0 < highest < chance { fail :too_likely(highest) }
-  found = search.lowest_meeting(SafeEnough { outlook: self, chance, unit }, lowest)
-  proof more_is_covered_too(self, lowest, found)
-  prove @keeps_to(as_bought(found, unit), chance)
-  as_bought(found, unit)
-}
-
-fn as_bought(capacity: F64, unit: Unit?) -> F64 {
-  if unit is some(size) { units.round_up(capacity, size) } else { capacity }
+  search.lowest_meeting(SafeEnough { outlook: self, chance }, lowest)
 }
 
 // A capacity that has at most this chance.
-data SafeEnough { outlook: read Outlook, chance: F64, unit: Unit? }
+data SafeEnough { outlook: read Outlook, chance: F64 }
 
 SafeEnough is Goal {
-  fn is_met_by(self, capacity: F64) -> Bool {
-    @outlook.keeps_to(as_bought(capacity, @unit), @chance)
-  }
+  fn is_met_by(self, capacity: F64) -> Bool { @outlook.keeps_to(capacity, @chance) }
 }
 
-fn Outlook.keeps_to(self, capacity: F64, chance: F64) -> Bool {
+// Whether the capacity may be asked about, and has at most this chance.
+pub fn Outlook.keeps_to(self, capacity: F64, chance: F64) -> Bool {
   claim never panics
 
   @first_year_under(capacity) is none and @bare_chance(capacity) <= chance
@@ -207,34 +197,21 @@ Covered is Goal {
   fn is_met_by(self, capacity: F64) -> Bool { @outlook.first_year_under(capacity) is none }
 }
 
-pub proof fn smaller_chance_is_never_lower(
-  outlook: Outlook,
-  smaller: F64,
-  larger: F64,
-  unit: Unit?,
-) {
+pub proof fn smaller_chance_is_never_lower(outlook: Outlook, smaller: F64, larger: F64) {
   require smaller <= larger
 
-  claim if outlook.capacity(smaller, unit) succeeds
-      and outlook.capacity(larger, unit) succeeds
-      and units.is_under_limit(outlook.capacity(smaller, unit), unit) {
-    outlook.capacity(smaller, unit) >= outlook.capacity(larger, unit)
+  claim if outlook.capacity(smaller) succeeds and outlook.capacity(larger) succeeds {
+    outlook.capacity(smaller) >= outlook.capacity(larger)
   }
 
-  lowest = outlook.lowest_capacity()
-  easier = SafeEnough { outlook, chance: larger, unit }
-  harder = SafeEnough { outlook, chance: smaller, unit }
-  search.harder_is_never_lower(easier, harder, lowest)
-  if unit is some(size) {
-    units.rounding_keeps_order(
-      search.lowest_meeting(easier, lowest),
-      search.lowest_meeting(harder, lowest),
-      size,
-    )
-  }
+  search.harder_is_never_lower(
+    SafeEnough { outlook, chance: larger },
+    SafeEnough { outlook, chance: smaller },
+    outlook.lowest_capacity(),
+  )
 }
 
-proof fn more_is_covered_too(outlook: Outlook, less: F64, more: F64) {
+pub proof fn more_is_covered_too(outlook: Outlook, less: F64, more: F64) {
   claim if less <= more and outlook.is_covered(less, outlook.horizon) {
     outlook.is_covered(more, outlook.horizon)
   }

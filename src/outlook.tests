@@ -130,36 +130,3 @@ test "a capacity is within half a month's growth of what a smoothly growing load
   expect smooth_chance(tail, capacity * margin, horizon, growth) <= 0.1
   expect smooth_chance(tail, capacity / margin, horizon, growth) >= 0.1
 }
-
-test "in units, a capacity is whole, gains under one, keeps to its chance and rises as that falls" (
-  growth: Percent,
-  shape: Tenths,
-  is_negative: Bool,
-  drawn: Unit,
-) {
-  set_time_limit(120s)
-  threshold = if is_negative { -30.0 } else { 100.0 }
-  tail = Tail { ..heavy, threshold, shape: F64(shape) / 10.0, episodes_per_year: 12.0 }
-  outlook = Outlook(tail, 2, F64(growth) / 100.0)
-
-  // These make one capacity a half, a whole number or about 2^53 units.
-  counts = [0.5, 1.0, 2.5, 3.0, 7.3, 1e9, 1e15, 3e15, 5e15, 9e15, 1.0.ldexp(53), 1e16]
-  size = outlook.capacity(0.1).abs()
-  for unit in counts.map(count => size / count) + [drawn] {
-    var lower = -F64.infinity()
-    for chance in [0.6, 0.1 + 1e-16, 0.1, 0.1 - 1e-16, 1e-9] {
-      exact = outlook.capacity(chance)
-      capacity = outlook.capacity(chance, unit)
-      expect capacity >= lower and outlook.chance(capacity) <= chance
-      lower = capacity
-      if exact.abs() >= unit.ldexp(53) {
-        expect capacity == exact
-        continue
-      }
-
-      // A tiny capacity's distance from one unit would round to the whole unit.
-      expect exact <= capacity and (capacity - exact < unit or (capacity == unit and exact > 0.0))
-      expect capacity.is_near((capacity / unit).round() * unit, 1e-15 * capacity.abs())
-    }
-  }
-}

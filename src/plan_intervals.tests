@@ -43,9 +43,9 @@ test "a chance's interval rises from zero just where the capacity is in a plausi
   expect of_chance(found, outlook, 2.0 * level, 0.95) == Interval { low: 0.0, high: 0.0 }
 }
 
-test "a huge capacity has next to no chance under any plausible tail, in units of any size" {
-  unit = each(1e-300, 1.0, 1e100)
-  found = fitted(ideal_excesses(each(-0.5, 0.0, 0.5), 40).map(excess => unit * excess))
+test "a huge capacity has next to no chance under any plausible tail, at any scale" {
+  scale = each(1e-300, 1.0, 1e100)
+  found = fitted(ideal_excesses(each(-0.5, 0.0, 0.5), 40).map(excess => scale * excess))
   capacity = each(1e200, F64.max_value(), F64.infinity())
   expect of_chance(found, Outlook(found.tail, 10, 0.03), capacity, 0.95).high < 1e-50
 }
@@ -65,8 +65,8 @@ test "at each end of a capacity's interval, its chance is at that end of its own
   expect of_chance(found, outlook, interval.high, 0.95).high.is_near(0.3, 1e-6)
 }
 
-test "with no growth, a capacity's interval is a level's, in units of any size" {
-  (threshold, unit, shape, count, chance) = each(
+test "with no growth, a capacity's interval is a level's, at any scale" {
+  (threshold, scale, shape, count, chance) = each(
     (0.0, 1.0, -1.0, 30, 0.01),
     (0.0, 1.0, 0.0, 3, 0.2),
     (50.0, 1.0, 0.3, 10, 0.86),  // This lower end is under the threshold.
@@ -75,7 +75,7 @@ test "with no growth, a capacity's interval is a level's, in units of any size" 
     (0.0, 1.0, 3.0, 100, 1e-300),
   )
 
-  peaks = ideal_excesses(shape, count).map(excess => threshold + unit * excess)
+  peaks = ideal_excesses(shape, count).map(excess => threshold + scale * excess)
   found = likelihood.fit(peaks, threshold, 10.0) else panic("the sample has a fit")
   level = found.level_interval(2.0 / -(-chance).log1p(), 0.95)
   capacity = of_capacity(found, Outlook(found.tail, 2, 0.0), chance, 0.95)

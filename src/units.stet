@@ -1,9 +1,55 @@
-// Rounds a load to a whole number of the units that it's bought in.
+// Gives a capacity as a whole number of the units that it's bought in.
+
+import ./answers { Capacity }
+import ./interval { Interval }
+import ./outlook { Outlook, PlanProblem }
+import ./search { Goal }
 
 pub type Unit = F64 where it > 0.0 and it.is_finite()
 
 // 2^53. From here up, a float can't hold every whole number.
 const too_many_units = 9007199254740992.0
+
+// A caller's unit is a plain number, so that an invalid one is refused and doesn't panic.
+pub fn checked(given: F64?) -> Unit? fails PlanProblem {
+  size = try given
+  unit = Unit.of(size) else fail :invalid_unit
+  unit
+}
+
+// The same answer in whole units. Its warnings stay those of the exact capacity.
+pub fn as_bought(exact: Capacity, ahead: Outlook, unit: Unit) -> Capacity {
+  proved require exact.chance > 0.0
+
+  value = capacity(ahead, exact.chance, unit)
+
+  // The ends have no chance to keep to, so they're just rounded outward. As for any interval, they
+  // take in the value, so that rounding can't leave it out.
+  low = min(value, round_down(exact.interval.low, unit))
+  high = max(value, round_up(exact.interval.high, unit))
+  Capacity { ..exact, value, interval: Interval { low, high }, unit }
+}
+
+// The lowest whole number of units that has at most this chance, even if the one below is nearer.
+//
+// Rounding up the exact capacity wouldn't do, since float error could give a slightly higher
+// capacity a higher chance. So this searches again, and tests each load as it would be bought.
+pub fn capacity(ahead: Outlook, chance: F64, unit: Unit) -> F64 {
+  proved require chance > 0.0
+
+  claim not result.is_nan() and ahead.is_covered(result, ahead.horizon)
+  claim ahead.chance(result) <= chance
+
+  goal = SafeOnceBought { ahead, chance, unit }
+  round_up(search.lowest_meeting(goal, ahead.lowest_capacity()), unit)
+}
+
+// A load that has at most this chance once it's rounded up.
+data SafeOnceBought { ahead: read Outlook, chance: F64, unit: Unit }
+
+SafeOnceBought is Goal {
+  fn is_met_by(self, load: F64) -> Bool { @ahead.keeps_to(round_up(load, @unit), @chance) }
+}
 
 // The lowest whole number of units that's at least this load, but for float error. The load stays
 // as it is if it has too many units to count, or if the answer is too large for a float.
@@ -46,13 +92,29 @@ fn float_error(whole: F64, unit: Unit) -> F64 {
   min(2.0 * F64.epsilon() * whole.abs(), 1e-6 * unit)
 }
 
-// There's no unit, or the load is below 2^53 of them.
-pub spec fn is_under_limit(load: F64, unit: F64?) -> Bool {
-  if unit is some(size) { load / size < 9007199254740992.0 }
+// The load is below 2^53 units.
+pub spec fn is_under_limit(load: F64, unit: F64) -> Bool { load / unit < 9007199254740992.0 }
+
+pub proof fn smaller_chance_is_never_lower(ahead: Outlook, smaller: F64, larger: F64, unit: Unit) {
+  require 0.0 < smaller <= larger
+
+  claim if is_under_limit(capacity(ahead, smaller, unit), unit) {
+    capacity(ahead, smaller, unit) >= capacity(ahead, larger, unit)
+  }
+
+  lowest = ahead.lowest_capacity()
+  easier = SafeOnceBought { ahead, chance: larger, unit }
+  harder = SafeOnceBought { ahead, chance: smaller, unit }
+  search.harder_is_never_lower(easier, harder, lowest)
+  rounding_keeps_order(
+    search.lowest_meeting(easier, lowest),
+    search.lowest_meeting(harder, lowest),
+    unit,
+  )
 }
 
 // The prover can't follow a count across 2^53, so the order there is only tested.
-pub proof fn rounding_keeps_order(less: F64, more: F64, unit: Unit) {
+proof fn rounding_keeps_order(less: F64, more: F64, unit: Unit) {
   claim if less <= more and is_under_limit(round_up(more, unit), unit) {
     round_up(less, unit) <= round_up(more, unit)
   }

@@ -1,4 +1,6 @@
 import random
+import ./samples { Percent, Tenths }
+import ./tail { Tail }
 
 fn down_and_up(load: F64, unit: Unit) -> (F64, F64) {
   (round_down(load, unit), round_up(load, unit))
@@ -71,6 +73,39 @@ test "the floats around a whole number of units go up by less than one, and stay
       expect up.is_near((up / unit).round() * unit, 1e-15 * up.abs())
       previous = up
       load = load.nextafter(F64.infinity())
+    }
+  }
+}
+
+test "in units, a capacity is whole, gains under one, keeps to its chance and rises as that falls" (
+  growth: Percent,
+  shape: Tenths,
+  is_negative: Bool,
+  drawn: Unit,
+) {
+  set_time_limit(120s)
+  threshold = if is_negative { -30.0 } else { 100.0 }
+  tail = Tail { threshold, scale: 10.0, shape: F64(shape) / 10.0, episodes_per_year: 12.0 }
+  ahead = Outlook(tail, 2, F64(growth) / 100.0)
+
+  // These make one capacity a half, a whole number or about 2^53 units.
+  counts = [0.5, 1.0, 2.5, 3.0, 7.3, 1e9, 1e15, 3e15, 5e15, 9e15, 1.0.ldexp(53), 1e16]
+  size = ahead.capacity(0.1).abs()
+  for unit in counts.map(count => size / count) + [drawn] {
+    var lower = -F64.infinity()
+    for chance in [0.6, 0.1 + 1e-16, 0.1, 0.1 - 1e-16, 1e-9] {
+      exact = ahead.capacity(chance)
+      bought = capacity(ahead, chance, unit)
+      expect bought >= lower and ahead.chance(bought) <= chance
+      lower = bought
+      if exact.abs() >= unit.ldexp(53) {
+        expect bought == exact
+        continue
+      }
+
+      // A tiny capacity's distance from one unit would round to the whole unit.
+      expect exact <= bought and (bought - exact < unit or (bought == unit and exact > 0.0))
+      expect bought.is_near((bought / unit).round() * unit, 1e-15 * bought.abs())
     }
   }
 }
