@@ -8,13 +8,13 @@ import ./src/episodes { Restated }
 import ./src/evidence
 import ./src/growth { in_years, is_valid_growth, restate }
 import ./src/interval
-import ./src/ladder
 import ./src/likelihood { Fit }
 import ./src/outlook { Outlook }
 import ./src/plan_intervals
 import ./src/tail
 import ./src/ties
 import ./src/units
+import ./src/verdicts { Criteria }
 import ./src/warnings
 
 pub type Reading = episodes.Reading
@@ -36,9 +36,6 @@ pub type TooLow = outlook.TooLow
 
 // 365.25 days.
 pub const year: Duration = growth.year
-
-// This is fixed, so that asking for a wider interval on a level doesn't move the threshold.
-const shape_confidence = 0.95
 
 // A return period of more than this many record lengths is far beyond the record.
 const far_beyond = 4.0
@@ -119,8 +116,7 @@ pub fn Analysis.tail(self) -> Tail { @fit.tail }
 pub fn analyze(readings: [Reading], quiet_gap: Duration, options: Options = Options {}) -> Analysis
     fails Problem {
   spec restated = restate(readings, options.growth)
-  spec length = length_of(restated, options)
-  spec idle = idle_of(restated)
+  spec stated = criteria_of(restated, quiet_gap, options)
 
   claim if succeeds { result.growth == options.growth }
   claim if succeeds { result.episodes.size >= options.min_episodes }
@@ -129,14 +125,16 @@ pub fn analyze(readings: [Reading], quiet_gap: Duration, options: Options = Opti
   }
 
   // Idle readings never make up much of the chosen threshold's peaks.
-  claim if succeeds { few_are_idle(result.episodes, idle) }
+  claim if succeeds { verdicts.few_are_idle(result.episodes, stated.idle) }
 
   // `record_years` is the record's length, and the episodes fill at most half of that.
   claim if succeeds {
-    identical(result.record_years, length.float_seconds() / (365.25 * 24.0 * 3600.0))
+    identical(result.record_years, stated.record_length.float_seconds() / (365.25 * 24.0 * 3600.0))
   }
 
-  claim if succeeds { episodes.fill_at_most_half(result.episodes, length) }
+  claim if succeeds {
+    episodes.fill_at_most_half(result.episodes, stated.record_length)
+  }
 
   claim if succeeds {
     identical(result.tail().episodes_per_year, F64(result.episodes.size) / result.record_years)
@@ -162,9 +160,7 @@ pub fn analyze(readings: [Reading], quiet_gap: Duration, options: Options = Opti
 
   // Each trial's count, verdict and shape are those of the episodes above its threshold.
   claim if succeeds {
-    every trial in result.evidence.trials {
-      is_true_of(trial, restated, quiet_gap, length, idle, options.min_episodes)
-    }
+    every trial in result.evidence.trials { verdicts.is_true_of(trial, restated, stated) }
   }
 
   claim if succeeds {
@@ -179,8 +175,7 @@ pub fn analyze(readings: [Reading], quiet_gap: Duration, options: Options = Opti
   claim (succeeds or fails :no_usable_threshold(_)) == is_valid(restated, quiet_gap, options)
   claim if fails :no_usable_threshold(tried) {
     every trial in tried {
-      trial.outcome is not :fitted(_)
-        and is_true_of(trial, restated, quiet_gap, length, idle, options.min_episodes)
+      trial.outcome is not :fitted(_) and verdicts.is_true_of(trial, restated, stated)
     }
   }
 
@@ -193,57 +188,31 @@ pub fn analyze(readings: [Reading], quiet_gap: Duration, options: Options = Opti
   claim if fails :no_usable_threshold(tried)
       and options.thresholds is none
       and tried.all(trial => trial.outcome is :too_few_episodes) {
-    every threshold: F64 {
-      if threshold.is_finite() { leaves_no_more(threshold, tried, restated, quiet_gap) }
-    }
+    verdicts.leave_the_most(tried, restated, quiet_gap)
   }
 
   var in_order = restate(readings, options.growth)
   check_input(in_order, quiet_gap, options)
-  prove every threshold: F64 {
-    if restated.is_empty() { leaves_no_more(threshold, [], restated, quiet_gap) }
-  } by {
-    prove episodes.are_those_above([], restated, threshold, quiet_gap)
-  }
-
-  least = in_order.min_by(reading => reading.value) else fail :no_usable_threshold([])
-  least_read = in_order.min_by(reading => reading.as_read) else panic("there's a reading")
-  lowest = Idle { restated: least.value, as_read: least_read.as_read }
-  prove identical(lowest, idle)
+  proof verdicts.no_readings_leave_no_episodes(restated, quiet_gap)
+  idle = verdicts.idle_in(in_order) else fail :no_usable_threshold([])
 
   in_order.sort_by_int(reading => reading.time.micros())
   span = in_order[in_order.size - 1].time - in_order[0].time
   record_length = options.record_length else span
-  record_years = in_years(record_length)
+  criteria = Criteria { quiet_gap, record_length, idle, min_episodes: options.min_episodes }
+  prove identical(criteria, stated)
 
-  trials = thresholds_to_try(in_order, quiet_gap, options).map(threshold => {
-    try_threshold(in_order, threshold, quiet_gap, record_length, lowest, options.min_episodes)
-  })
-
-  prove every trial in trials {
-    is_true_of(trial, restated, quiet_gap, length, idle, options.min_episodes)
-  } by {
-    order_keeps_a_trial_true(
-      trial, in_order, restated, quiet_gap, length, idle, options.min_episodes,
-    )
-  }
-
-  prove every threshold: F64 {
-    if options.thresholds is none
-        and trials.all(trial => trial.outcome is :too_few_episodes)
-        and threshold.is_finite() {
-      leaves_no_more(threshold, trials, restated, quiet_gap)
-    }
-  } by {
-    counts_are_of_episodes(threshold, trials, in_order, restated, quiet_gap)
-  }
-
+  trials = verdicts.try_each(options.thresholds, in_order, criteria)
+  proof verdicts.order_is_ignored(trials, in_order, restated, criteria)
   weighed = evidence.weigh(trials) else fail :no_usable_threshold(trials)
+
   chosen = trials[weighed.chosen].threshold
   found = episodes.above(in_order, chosen, quiet_gap)
   proof episodes.order_is_ignored(found, in_order, restated, chosen, quiet_gap)
   proof episodes.peaks_are_finite(found, restated, chosen, quiet_gap)
-  fit = fit_peaks(found, chosen, record_years) else panic("the chosen threshold was fitted before")
+  record_years = in_years(record_length)
+  fit = verdicts.fit_peaks(found, chosen, record_years)
+    else panic("the chosen threshold was fitted before")
   Analysis { episodes: found, evidence: weighed, record_years, growth: options.growth, fit }
 }
 
@@ -258,6 +227,15 @@ spec fn is_valid(readings: [Restated], quiet_gap: Duration, options: Options) ->
     }
 }
 
+spec fn criteria_of(readings: [Restated], quiet_gap: Duration, options: Options) -> Criteria {
+  Criteria {
+    quiet_gap,
+    record_length: length_of(readings, options),
+    idle: verdicts.idle_of(readings),
+    min_episodes: options.min_episodes,
+  }
+}
+
 // The record's length is the caller's, or else the time from the earliest reading to the latest.
 spec fn length_of(readings: [Restated], options: Options) -> Duration {
   opaque
@@ -265,79 +243,6 @@ spec fn length_of(readings: [Restated], options: Options) -> Duration {
   earliest = readings.min_by(reading => reading.time) else return 0s
   latest = readings.max_by(reading => reading.time) else return 0s
   latest.time - earliest.time
-}
-
-// The record's lowest reading, which is taken to be its idle value.
-data Idle { restated: F64, as_read: F64 }
-
-spec fn idle_of(readings: [Restated]) -> Idle {
-  Idle {
-    restated: readings.min_by(reading => reading.value)?.value else 0.0,
-    as_read: readings.min_by(reading => reading.as_read)?.as_read else 0.0,
-  }
-}
-
-spec fn few_are_idle(found: [Episode], idle: Idle) -> Bool {
-  ties.few_are_at(found.map(episode => episode.peak.value), idle.restated)
-    and ties.few_are_at(found.map(episode => episode.peak_as_read), idle.as_read)
-}
-
-// The trial describes the episodes that the readings have above its threshold.
-spec fn is_true_of(
-  trial: Trial,
-  readings: [Restated],
-  quiet_gap: Duration,
-  length: Duration,
-  idle: Idle,
-  min_episodes: Int,
-) -> Bool {
-  opaque
-  any found: List<Episode> {
-    episodes.are_those_above(found, readings, trial.threshold, quiet_gap)
-      and describes(trial, found, length, idle, min_episodes)
-  }
-}
-
-// The threshold leaves no episodes, or no more than one of the trials does.
-spec fn leaves_no_more(
-  threshold: F64,
-  trials: [Trial],
-  readings: [Restated],
-  quiet_gap: Duration,
-) -> Bool {
-  opaque
-  any found: List<Episode> {
-    episodes.are_those_above(found, readings, threshold, quiet_gap)
-      and (found.is_empty() or any trial in trials { found.size <= trial.episode_count })
-  }
-}
-
-// The trial counts these episodes, and has the first verdict that applies to them.
-spec fn describes(
-  trial: Trial,
-  found: [Episode],
-  length: Duration,
-  idle: Idle,
-  min_episodes: Int,
-) -> Bool {
-  opaque
-  if trial.episode_count != found.size { return false }
-  if found.size < min_episodes { return trial.outcome is :too_few_episodes }
-  if not episodes.fill_at_most_half(found, length) {
-    return trial.outcome is :episodes_run_together
-  }
-
-  peaks = found.map(episode => episode.peak.value)
-  if ties.are_too_often_idle(peaks, idle.restated)
-      or are_flat_as_read(found, trial.threshold, idle) {
-    return trial.outcome is :no_fit
-  }
-
-  fit = likelihood.fit(peaks, trial.threshold, in_years(length))
-    else return trial.outcome is :no_fit
-  trial.outcome is :fitted(shape)
-    and identical(shape.value, fit.tail.shape)
-    and identical(shape.interval, fit.shape_interval(0.95))
 }
 
 // Returns the level that one episode passes in `years`, on average, and an interval around it.
@@ -666,143 +571,4 @@ fn check_input(readings: [Restated], quiet_gap: Duration, options: Options) fail
       is some(at) {
     fail :reading_not_finite(at)
   }
-}
-
-fn thresholds_to_try(in_order: [Restated], quiet_gap: Duration, options: Options) -> List<F64> {
-  proved require episodes.is_in_time_order(in_order)
-  proved require is_valid(in_order, quiet_gap, options)
-
-  claim if not in_order.is_empty() { not result.is_empty() }
-  claim every higher in 0..result.size {
-    every lower in 0..higher { result[lower] < result[higher] }
-  }
-
-  claim if options.thresholds is some(given) {
-    (every threshold in given { result.has(threshold) })
-      and (every threshold in result { given.has(threshold) })
-  }
-
-  claim if options.thresholds is none {
-    ladder.leave_enough_or_the_most(result, in_order, quiet_gap, options.min_episodes)
-  }
-
-  var thresholds =
-    options.thresholds else ladder.thresholds(in_order, quiet_gap, options.min_episodes)
-  spec proposed = thresholds
-  thresholds.sort()
-  thresholds.dedup()
-  proof ladder.order_is_ignored(proposed, thresholds, in_order, quiet_gap, options.min_episodes)
-  thresholds
-}
-
-fn try_threshold(
-  in_order: [Restated],
-  threshold: F64,
-  quiet_gap: Duration,
-  record_length: Duration,
-  idle: Idle,
-  min_episodes: Int,
-) -> Trial {
-  proved require episodes.is_in_time_order(in_order)
-
-  claim identical(result.threshold, threshold)
-  claim result.episode_count == episodes.count_above(in_order, threshold, quiet_gap)
-  claim (result.outcome is :too_few_episodes) == (result.episode_count < min_episodes)
-  claim is_true_of(result, in_order, quiet_gap, record_length, idle, min_episodes)
-
-  // `analyze` finds the chosen threshold's episodes again, and relies on these facts about them.
-  claim if result.outcome is :fitted(_) {
-    kept = episodes.above(in_order, threshold, quiet_gap)
-    kept.size >= min_episodes
-      and episodes.fill_at_most_half(kept, record_length)
-      and few_are_idle(kept, idle)
-  }
-
-  found = episodes.above(in_order, threshold, quiet_gap)
-  outcome: Outcome = if found.size < min_episodes {
-    :too_few_episodes
-  } else if episodes.run_together(found, record_length) {
-    :episodes_run_together
-  } else if ties.are_too_often_idle(found.map(episode => episode.peak.value), idle.restated)
-      or are_flat_as_read(found, threshold, idle) {
-    :no_fit
-  } else if fit_peaks(found, threshold, in_years(record_length)) is some(fit) {
-    :fitted(Shape { value: fit.tail.shape, interval: fit.shape_interval(shape_confidence) })
-  } else {
-    :no_fit
-  }
-
-  Trial { threshold, episode_count: found.size, outcome }
-}
-
-// Whether too many peaks were idle as read, or nearly all were equal. Restating spreads those out.
-fn are_flat_as_read(found: [Episode], threshold: F64, idle: Idle) -> Bool {
-  claim if not result and ties.few_are_at(found.map(episode => episode.peak.value), idle.restated) {
-    few_are_idle(found, idle)
-  }
-
-  if found.is_empty() { return false }
-
-  // With nothing restated, the tests of the restated peaks cover these.
-  if idle.as_read == idle.restated and episodes.are_as_read(found) { return false }
-
-  as_read = found.map(episode => episode.peak_as_read)
-  restated = found.map(episode => episode.peak.value)
-  ties.are_too_often_idle(as_read, idle.as_read)
-    or ties.are_nearly_all_equal_as_read(as_read, restated, threshold)
-}
-
-fn fit_peaks(found: [Episode], threshold: F64, record_years: F64) -> Fit? {
-  require every episode in found { episode.peak.value > threshold }
-
-  likelihood.fit(found.map(episode => episode.peak.value), threshold, record_years)
-}
-
-proof fn order_keeps_a_trial_true(
-  trial: Trial,
-  in_order: [Restated],
-  readings: [Restated],
-  quiet_gap: Duration,
-  length: Duration,
-  idle: Idle,
-  min_episodes: Int,
-) {
-  require is_permutation(in_order, readings)
-  require is_true_of(trial, in_order, quiet_gap, length, idle, min_episodes)
-
-  claim is_true_of(trial, readings, quiet_gap, length, idle, min_episodes)
-
-  prove every found: List<Episode> {
-    if episodes.are_those_above(found, in_order, trial.threshold, quiet_gap) {
-      episodes.are_those_above(found, readings, trial.threshold, quiet_gap)
-    }
-  } by {
-    episodes.order_is_ignored(found, in_order, readings, trial.threshold, quiet_gap)
-  }
-}
-
-proof fn counts_are_of_episodes(
-  threshold: F64,
-  trials: [Trial],
-  in_order: List<Restated>,
-  readings: [Restated],
-  quiet_gap: Duration,
-) {
-  spec count = episodes.count_above(in_order, threshold, quiet_gap)
-
-  require is_permutation(in_order, readings)
-    and episodes.is_in_time_order(in_order)
-    and quiet_gap >= 0s
-  require in_order.size <= 1 << 48
-  require count == 0 or any trial in trials { count <= trial.episode_count }
-
-  claim leaves_no_more(threshold, trials, readings, quiet_gap)
-
-  episodes.order_is_ignored(
-    episodes.above(in_order, threshold, quiet_gap),
-    in_order,
-    readings,
-    threshold,
-    quiet_gap,
-  )
 }
