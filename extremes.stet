@@ -10,6 +10,7 @@ import ./src/growth { in_years, is_valid_growth, restate }
 import ./src/interval
 import ./src/likelihood { Fit }
 import ./src/outlook { Outlook }
+import ./src/peaks { Peaks }
 import ./src/plan_intervals
 import ./src/tail
 import ./src/ties
@@ -124,8 +125,11 @@ pub fn analyze(readings: [Reading], quiet_gap: Duration, options: Options = Opti
     episodes.are_those_above(result.episodes, restated, result.tail().threshold, quiet_gap)
   }
 
-  // Idle readings never make up much of the chosen threshold's peaks.
+  // Idle readings never make up much of the chosen threshold's peaks, nor equal ones nearly all.
   claim if succeeds { verdicts.few_are_idle(result.episodes, stated.idle) }
+  claim if succeeds {
+    not verdicts.are_nearly_all_equal(Peaks(result.episodes), result.tail().threshold)
+  }
 
   // `record_years` is the record's length, and the episodes fill at most half of that.
   claim if succeeds {
@@ -211,7 +215,7 @@ pub fn analyze(readings: [Reading], quiet_gap: Duration, options: Options = Opti
   proof episodes.order_is_ignored(found, in_order, restated, chosen, quiet_gap)
   proof episodes.peaks_are_finite(found, restated, chosen, quiet_gap)
   record_years = in_years(record_length)
-  fit = verdicts.fit_peaks(found, chosen, record_years)
+  fit = likelihood.fit(Peaks(found).restated, chosen, record_years)
     else panic("the chosen threshold was fitted before")
   Analysis { episodes: found, evidence: weighed, record_years, growth: options.growth, fit }
 }
@@ -397,18 +401,15 @@ fn Analysis.is_far_beyond(self, years: F64) -> Bool { years > far_beyond * @reco
 fn Analysis.warnings(self, is_far_beyond: Bool) -> List<Warning> {
   claim @are_warnings_due(result, is_far_beyond) and not result.has(:never_reached)
 
-  peaks = @episodes.map(episode => episode.peak.value)
-  as_read = @episodes.map(episode => episode.peak_as_read)
+  peaks = Peaks(@episodes)
   var warnings = List<Warning>()
   if is_far_beyond { warnings.push(:far_beyond_record) }
   if not @evidence.is_confirmed() { warnings.push(:unconfirmed_threshold) }
-  if @fit.tail.shape <= irregular_shape or ties.are_often_highest(as_read) {
-    warnings.push(:abrupt_ceiling)
-  }
+  if @fit.tail.shape <= irregular_shape or top_out(peaks.as_read) { warnings.push(:abrupt_ceiling) }
 
   if @fit.tail.shape >= heavy_shape { warnings.push(:heavy_tail) }
-  if has_coarse_steps(peaks, @fit.tail.scale)
-      or (not episodes.are_as_read(@episodes) and has_coarse_steps(as_read, @fit.tail.scale)) {
+  if has_coarse_steps(peaks.restated, @fit.tail.scale)
+      or (peaks.forms_differ and has_coarse_steps(peaks.as_read, @fit.tail.scale)) {
     warnings.push(:coarse_readings)
   }
 
@@ -420,12 +421,27 @@ spec fn Analysis.are_warnings_due(self, warnings: [Warning], is_far_beyond: Bool
   warnings.has(:far_beyond_record) == is_far_beyond
     and warnings.has(:unconfirmed_threshold) == (not evidence.holds_up_to_half(@evidence))
     and warnings.has(:abrupt_ceiling)
-      == (@tail().shape <= -0.5
-        or ties.are_often_highest(@episodes.map(episode => episode.peak_as_read)))
+      == (@tail().shape <= -0.5 or top_out(@episodes.map(episode => episode.peak_as_read)))
     and warnings.has(:heavy_tail) == (@tail().shape >= 0.5)
     and warnings.has(:coarse_readings)
       == (are_coarse(@episodes.map(episode => episode.peak.value), @tail().scale)
         or are_coarse(@episodes.map(episode => episode.peak_as_read), @tail().scale))
+}
+
+// Whether over a tenth of the peaks, and at least three, equal the highest, as when a meter tops
+// out.
+fn top_out(peaks: [F64]) -> Bool {
+  claim if peaks.max() is some(top) { result or ties.few_are_at(peaks, top) }
+  claim if result { peaks.max() is some(top) and many_are_near(peaks, top) }
+
+  count = ties.count_at_highest(peaks)
+  count >= 3 and 10 * count > peaks.size
+}
+
+spec fn many_are_near(peaks: [F64], value: F64) -> Bool {
+  opaque
+  count = ties.count_near(peaks, value)
+  10 * count > peaks.size and count >= 3
 }
 
 // Whether the peaks tie, in steps of more than a third of the tail's scale. Rounding that coarse

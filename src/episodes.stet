@@ -85,18 +85,6 @@ pub fn run_together(episodes: [Episode], record_length: Duration) -> Bool {
   2 * filled > record_length.micros()
 }
 
-// Whether restating left every peak just as it was read.
-pub fn are_as_read(episodes: [Episode]) -> Bool {
-  claim if result {
-    identical(
-      episodes.map(episode => episode.peak_as_read),
-      episodes.map(episode => episode.peak.value),
-    )
-  }
-
-  episodes.all(episode => episode.peak_as_read.bits() == episode.peak.value.bits())
-}
-
 // These are the episodes above the threshold: each high reading is in exactly one, and only a quiet
 // gap separates two. The readings may be in any order.
 pub spec fn are_those_above(

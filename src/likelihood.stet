@@ -5,7 +5,6 @@ import ./family { Family, Side }
 import ./interval { Interval }
 import ./search
 import ./tail { LevelProblem, Tail }
-import ./ties
 
 // The search runs over a tail's "bend", which is ln(1 + shape / scale) when the largest excess is
 // taken as 1. Every bend gives a tail that reaches the largest peak. These are densest around the
@@ -27,8 +26,8 @@ pub type Fit {
   likelihood: F64,
 }
 
-// Returns none if no tail describes the peaks. That's when they're nearly all equal, or their
-// excesses are spread over too many orders of magnitude.
+// Returns none if there are no peaks, or their excesses are spread over too many orders of
+// magnitude for a tail to follow.
 pub fn fit(peaks: [F64], threshold: F64, record_years: F64) -> Fit? {
   require every peak in peaks { peak > threshold }
 
@@ -41,7 +40,7 @@ pub fn fit(peaks: [F64], threshold: F64, record_years: F64) -> Fit? {
   }
 
   largest_excess = (try peaks.max()) - threshold
-  if not largest_excess.is_finite() or ties.are_nearly_all_equal(peaks, threshold) { return none }
+  if not largest_excess.is_finite() { return none }
   excesses = peaks.map(peak => (peak - threshold) / largest_excess)
 
   summits = search.summits(bends, bend => Family(excesses, bend).best_likelihood())

@@ -74,7 +74,6 @@ test "peaks that crowd against a ceiling get the lowest shape, and the largest a
 
 test "there's no fit without a spread of peaks that floats can follow" {
   expect fit([], 0.0, 1.0) is none
-  expect fit([2.0, 2.0, 2.0], 0.0, 1.0) is none
   expect fit([1.0, 2.0, 1e308], -1e308, 1.0) is none
   expect fit([1e-300, 2e-300, 1e300], 0.0, 1.0) is none
 }

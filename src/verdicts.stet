@@ -6,6 +6,7 @@ import ./evidence { Outcome, Shape, Trial }
 import ./growth { in_years }
 import ./ladder
 import ./likelihood { Fit }
+import ./peaks { Peaks }
 import ./ties
 
 // This is fixed, so that asking for a wider interval on a level doesn't move the threshold.
@@ -46,7 +47,11 @@ pub fn try_each(given: List<F64>?, in_order: [Restated], criteria: Criteria) -> 
   claim every trial in result { is_true_of(trial, in_order, criteria) }
   claim every trial in result {
     if trial.outcome is :fitted(_) {
-      are_usable(episodes.above(in_order, trial.threshold, criteria.quiet_gap), criteria)
+      are_usable(
+        episodes.above(in_order, trial.threshold, criteria.quiet_gap),
+        trial.threshold,
+        criteria,
+      )
     }
   }
 
@@ -83,7 +88,7 @@ fn try_threshold(threshold: F64, in_order: [Restated], criteria: Criteria) -> Tr
   claim (result.outcome is :too_few_episodes) == (result.episode_count < criteria.min_episodes)
   claim is_true_of(result, in_order, criteria)
   claim if result.outcome is :fitted(_) {
-    are_usable(episodes.above(in_order, threshold, criteria.quiet_gap), criteria)
+    are_usable(episodes.above(in_order, threshold, criteria.quiet_gap), threshold, criteria)
   }
 
   found = episodes.above(in_order, threshold, criteria.quiet_gap)
@@ -91,12 +96,7 @@ fn try_threshold(threshold: F64, in_order: [Restated], criteria: Criteria) -> Tr
     :too_few_episodes
   } else if episodes.run_together(found, criteria.record_length) {
     :episodes_run_together
-  } else if ties.are_too_often_idle(
-    found.map(episode => episode.peak.value),
-    criteria.idle.restated,
-  ) or are_flat_as_read(found, threshold, criteria.idle) {
-    :no_fit
-  } else if fit_peaks(found, threshold, in_years(criteria.record_length)) is some(fit) {
+  } else if fit_of(Peaks(found), threshold, criteria) is some(fit) {
     :fitted(Shape { value: fit.tail.shape, interval: fit.shape_interval(shape_confidence) })
   } else {
     :no_fit
@@ -105,27 +105,49 @@ fn try_threshold(threshold: F64, in_order: [Restated], criteria: Criteria) -> Tr
   Trial { threshold, episode_count: found.size, outcome }
 }
 
-// Whether too many peaks were idle as read, or nearly all were equal. Restating spreads those out.
-fn are_flat_as_read(found: [Episode], threshold: F64, idle: Idle) -> Bool {
-  claim if not result and ties.few_are_at(found.map(episode => episode.peak.value), idle.restated) {
-    few_are_idle(found, idle)
-  }
+// Returns none if the verdict is `no_fit`. These are all of its reasons.
+fn fit_of(peaks: Peaks, threshold: F64, criteria: Criteria) -> Fit? {
+  if are_too_often_idle(peaks, criteria.idle) { return none }
+  if are_nearly_all_equal(peaks, threshold) { return none }
 
-  if found.is_empty() { return false }
-
-  // With nothing restated, the tests of the restated peaks cover these.
-  if idle.as_read == idle.restated and episodes.are_as_read(found) { return false }
-
-  as_read = found.map(episode => episode.peak_as_read)
-  restated = found.map(episode => episode.peak.value)
-  ties.are_too_often_idle(as_read, idle.as_read)
-    or ties.are_nearly_all_equal_as_read(as_read, restated, threshold)
+  // This is none if the peaks are too spread out, as when some only pass by float error.
+  likelihood.fit(peaks.restated, threshold, in_years(criteria.record_length))
 }
 
-pub fn fit_peaks(found: [Episode], threshold: F64, record_years: F64) -> Fit? {
-  require every episode in found { episode.peak.value > threshold }
+// Whether over a tenth of the peaks, and at least three, are idle in either form. A fit would
+// shrink its scale to suit those, and need a heavy tail to reach the others.
+fn are_too_often_idle(peaks: Peaks, idle: Idle) -> Bool {
+  claim result
+    == (many_are_lowest(peaks.restated, idle.restated)
+      or many_are_lowest(peaks.as_read, idle.as_read))
+  claim result
+    or (ties.few_are_at(peaks.restated, idle.restated)
+      and ties.few_are_at(peaks.as_read, idle.as_read))
 
-  likelihood.fit(found.map(episode => episode.peak.value), threshold, record_years)
+  enough = max(3, peaks.restated.size / 10 + 1)
+  forms_differ = peaks.forms_differ or idle.as_read.bits() != idle.restated.bits()
+  ties.count_at_lowest(peaks.restated, idle.restated) >= enough
+    or (forms_differ and ties.count_at_lowest(peaks.as_read, idle.as_read) >= enough)
+}
+
+// Whether more than nine in ten of the peaks are equal in either form. A fit would take its scale
+// from those, and say that the others can hardly happen.
+pub fn are_nearly_all_equal(peaks: Peaks, threshold: F64) -> Bool {
+  if peaks.restated.is_empty() { return false }
+  enough = 9 * peaks.restated.size / 10 + 1
+  median = median_of(peaks.restated)
+
+  // The threshold is at today's load, so peaks as read may lie under it. Both forms take this step.
+  step = median - threshold
+  ties.count_equal(peaks.restated, median, step) >= enough
+    or (peaks.forms_differ
+      and ties.count_equal(peaks.as_read, median_of(peaks.as_read), step) >= enough)
+}
+
+fn median_of(values: [F64]) -> F64 {
+  require not values.is_empty()
+
+  values.sorted()[values.size / 2]
 }
 
 pub spec fn idle_of(readings: [Restated]) -> Idle {
@@ -140,11 +162,17 @@ pub spec fn few_are_idle(found: [Episode], idle: Idle) -> Bool {
     and ties.few_are_at(found.map(episode => episode.peak_as_read), idle.as_read)
 }
 
+spec fn many_are_lowest(peaks: [F64], lowest: F64) -> Bool {
+  count = ties.count_at_lowest(peaks, lowest)
+  10 * count > peaks.size and count >= 3
+}
+
 // What's known of a fitted threshold's episodes, which `analyze` finds again once it has chosen.
-pub spec fn are_usable(found: [Episode], criteria: Criteria) -> Bool {
+pub spec fn are_usable(found: [Episode], threshold: F64, criteria: Criteria) -> Bool {
   found.size >= criteria.min_episodes
     and episodes.fill_at_most_half(found, criteria.record_length)
     and few_are_idle(found, criteria.idle)
+    and not are_nearly_all_equal(Peaks(found), threshold)
 }
 
 // The trial describes the episodes that the readings have above its threshold.
@@ -165,13 +193,12 @@ spec fn describes(trial: Trial, found: [Episode], criteria: Criteria) -> Bool {
     return trial.outcome is :episodes_run_together
   }
 
-  peaks = found.map(episode => episode.peak.value)
-  if ties.are_too_often_idle(peaks, criteria.idle.restated)
-      or are_flat_as_read(found, trial.threshold, criteria.idle) {
+  peaks = Peaks(found)
+  if are_too_often_idle(peaks, criteria.idle) or are_nearly_all_equal(peaks, trial.threshold) {
     return trial.outcome is :no_fit
   }
 
-  fit = likelihood.fit(peaks, trial.threshold, in_years(criteria.record_length))
+  fit = likelihood.fit(peaks.restated, trial.threshold, in_years(criteria.record_length))
     else return trial.outcome is :no_fit
   trial.outcome is :fitted(shape)
     and identical(shape.value, fit.tail.shape)
