@@ -13,10 +13,9 @@ import ./src/outlook { Outlook }
 import ./src/peaks { Peaks }
 import ./src/plan_intervals
 import ./src/tail
-import ./src/ties
 import ./src/units
 import ./src/verdicts { Criteria }
-import ./src/warnings
+import ./src/warnings { Basis }
 
 pub type Reading = episodes.Reading
 pub type Episode = episodes.Episode
@@ -37,15 +36,6 @@ pub type TooLow = outlook.TooLow
 
 // 365.25 days.
 pub const year: Duration = growth.year
-
-// A return period of more than this many record lengths is far beyond the record.
-const far_beyond = 4.0
-
-// From this shape down, the theory behind likelihood intervals doesn't hold.
-const irregular_shape = -0.5
-
-// From this shape up, peaks have no finite variance, and a fit may well be bridging two kinds.
-const heavy_shape = 0.5
 
 pub data Options {
   // A threshold that leaves fewer episodes is never chosen. It has to be at least 3, since two
@@ -265,16 +255,16 @@ pub fn Analysis.level(self, years: F64, confidence: F64 = 0.95) -> Level fails L
   }
 
   claim if succeeds {
-    @are_warnings_due(result.warnings, years > 4.0 * @record_years)
+    warnings.are_due(result.warnings, @basis())
+      and result.warnings.has(:far_beyond_record) == (years > 4.0 * @record_years)
+      and not result.warnings.has(:never_reached)
   }
-
-  claim if succeeds { not result.warnings.has(:never_reached) }
 
   tail.check_years(years)
   if not (0.0 < confidence < 1.0) { fail :invalid_confidence }
   value = @fit.tail.bare_level(years)
-  warnings = @warnings(@is_far_beyond(years))
-  Level { years, value, confidence, interval: @fit.level_interval(years, confidence), warnings }
+  interval = @fit.level_interval(years, confidence)
+  Level { years, value, confidence, interval, warnings: warnings.for_level(@basis(), years) }
 }
 
 // Returns the chance that a capacity is passed within `horizon` years of the latest reading, and an
@@ -303,18 +293,18 @@ pub fn Analysis.chance_of_passing(
   }
 
   claim if succeeds {
-    @are_warnings_due(result.warnings, @is_plan_far(@outlook(horizon, future_growth), capacity))
+    warnings.are_due(result.warnings, @basis())
+      and result.warnings.has(:far_beyond_record)
+        == warnings.is_plan_far(@outlook(horizon, future_growth), capacity, @record_years)
+      and result.warnings.has(:never_reached) == (result.value == 0.0)
   }
-
-  claim if succeeds { result.warnings.has(:never_reached) == (result.value == 0.0) }
 
   ahead = @outlook(horizon, future_growth)
   if not (0.0 < confidence < 1.0) { fail :invalid_confidence }
   value = ahead.chance(capacity)
-  var warnings = @plan_warnings(ahead, capacity)
-  if value == 0.0 { warnings.push(:never_reached) }
   interval = plan_intervals.of_chance(@fit, ahead, capacity, confidence)
-  Chance { capacity, horizon, value, confidence, interval, warnings }
+  due = warnings.for_chance(@basis(), ahead, capacity, value)
+  Chance { capacity, horizon, value, confidence, interval, warnings: due }
 }
 
 // Returns the lowest capacity that has at most this chance of being passed within `horizon` years
@@ -356,18 +346,19 @@ pub fn Analysis.capacity_for(
   claim if succeeds { result.interval.low <= result.value <= result.interval.high }
   claim if succeeds {
     months = @outlook(horizon, future_growth)
-    @are_warnings_due(result.warnings, @is_plan_far(months, months.capacity(chance)))
+    warnings.are_due(result.warnings, @basis())
+      and result.warnings.has(:far_beyond_record)
+        == warnings.is_plan_far(months, months.capacity(chance), @record_years)
+      and not result.warnings.has(:never_reached)
   }
-
-  claim if succeeds { not result.warnings.has(:never_reached) }
 
   ahead = @outlook(horizon, future_growth)
   if not (0.0 < confidence < 1.0) { fail :invalid_confidence }
   checked_unit = units.checked(unit)
   value = ahead.capacity(chance)
   interval = plan_intervals.of_capacity(@fit, ahead, chance, confidence)
-  warnings = @plan_warnings(ahead, value)
-  exact = Capacity { chance, horizon, value, confidence, interval, warnings }
+  due = warnings.for_capacity(@basis(), ahead, value)
+  exact = Capacity { chance, horizon, value, confidence, interval, warnings: due }
   if checked_unit is some(size) { units.as_bought(exact, ahead, size) } else { exact }
 }
 
@@ -375,122 +366,20 @@ fn Analysis.outlook(self, horizon: Int, future_growth: F64?) -> Outlook fails Pl
   Outlook(@fit.tail, horizon, future_growth else @growth)
 }
 
+fn Analysis.basis(self) -> Basis {
+  claim identical(result.peaks, Peaks(@episodes)) and identical(result.evidence, @evidence)
+  claim identical(result.tail, @tail()) and identical(result.record_years, @record_years)
+
+  Basis {
+    peaks: Peaks(@episodes),
+    evidence: @evidence,
+    tail: @fit.tail,
+    record_years: @record_years,
+  }
+}
+
 spec fn is_valid_plan(horizon: Int, confidence: F64, future_growth: F64) -> Bool {
   1 <= horizon <= 100 and 0.0 < confidence < 1.0 and -0.5 <= future_growth <= 1.0
-}
-
-// The horizon is over four record lengths, or the capacity's return period is, in every month.
-spec fn Analysis.is_plan_far(self, ahead: Outlook, capacity: F64) -> Bool {
-  F64(ahead.horizon) > 4.0 * @record_years or every factor in ahead.factors {
-    @tail().years_between(capacity / factor) > 4.0 * @record_years
-  }
-}
-
-fn Analysis.plan_warnings(self, ahead: Outlook, capacity: F64) -> List<Warning> {
-  proved require ahead.is_covered(capacity, ahead.horizon)
-
-  @warnings(
-    @is_far_beyond(F64(ahead.horizon))
-      or ahead.return_periods(capacity).all(years => @is_far_beyond(years))
-  )
-}
-
-fn Analysis.is_far_beyond(self, years: F64) -> Bool { years > far_beyond * @record_years }
-
-// The warnings that every kind of answer carries.
-fn Analysis.warnings(self, is_far_beyond: Bool) -> List<Warning> {
-  claim @are_warnings_due(result, is_far_beyond) and not result.has(:never_reached)
-
-  peaks = Peaks(@episodes)
-  var warnings = List<Warning>()
-  if is_far_beyond { warnings.push(:far_beyond_record) }
-  if not @evidence.is_confirmed() { warnings.push(:unconfirmed_threshold) }
-  if @fit.tail.shape <= irregular_shape or top_out(peaks.as_read) { warnings.push(:abrupt_ceiling) }
-
-  if @fit.tail.shape >= heavy_shape { warnings.push(:heavy_tail) }
-  if has_coarse_steps(peaks.restated, @fit.tail.scale)
-      or (peaks.forms_differ and has_coarse_steps(peaks.as_read, @fit.tail.scale)) {
-    warnings.push(:coarse_readings)
-  }
-
-  warnings
-}
-
-// Each of a level's five warnings is there just if it applies.
-spec fn Analysis.are_warnings_due(self, warnings: [Warning], is_far_beyond: Bool) -> Bool {
-  warnings.has(:far_beyond_record) == is_far_beyond
-    and warnings.has(:unconfirmed_threshold) == (not evidence.holds_up_to_half(@evidence))
-    and warnings.has(:abrupt_ceiling)
-      == (@tail().shape <= -0.5 or top_out(@episodes.map(episode => episode.peak_as_read)))
-    and warnings.has(:heavy_tail) == (@tail().shape >= 0.5)
-    and warnings.has(:coarse_readings)
-      == (are_coarse(@episodes.map(episode => episode.peak.value), @tail().scale)
-        or are_coarse(@episodes.map(episode => episode.peak_as_read), @tail().scale))
-}
-
-// Whether over a tenth of the peaks, and at least three, equal the highest, as when a meter tops
-// out.
-fn top_out(peaks: [F64]) -> Bool {
-  claim if peaks.max() is some(top) { result or ties.few_are_at(peaks, top) }
-  claim if result { peaks.max() is some(top) and many_are_near(peaks, top) }
-
-  count = ties.count_at_highest(peaks)
-  count >= 3 and 10 * count > peaks.size
-}
-
-spec fn many_are_near(peaks: [F64], value: F64) -> Bool {
-  opaque
-  count = ties.count_near(peaks, value)
-  10 * count > peaks.size and count >= 3
-}
-
-// Whether the peaks tie, in steps of more than a third of the tail's scale. Rounding that coarse
-// drags the fitted shape down, and so makes levels look safer than they are.
-fn has_coarse_steps(peaks: [F64], scale: F64) -> Bool {
-  proved require every peak in peaks { peak.is_finite() }
-  proved require not scale.is_nan()
-
-  claim result == are_coarse(peaks, scale)
-
-  values = ties.sorted_and_tied(peaks)
-
-  // They're tied again, since a stray just under a value makes its float error pass for a step.
-  tied = ties.sorted_and_tied(ties.repeated(values))
-  if tied.is_empty() { return false }
-  if rise_coarsely(values, scale) { return true }
-
-  // Stray readings may lie between the meter's steps, so go by the values that most peaks share.
-  2 * tied.size > values.size and tied[0] != tied[tied.size - 1] and rise_coarsely(tied, scale)
-}
-
-fn rise_coarsely(values: [F64], scale: F64) -> Bool {
-  claim result == steps_are_over(values, scale / 3.0)
-
-  for at in 1..values.size {
-    if values[at] == values[at - 1] { continue }
-    if not (values[at] - values[at - 1] > scale / 3.0) { return false }
-  }
-
-  true
-}
-
-// Some peaks tie, and all the peaks rise in coarse steps. Or else more than half tie, at two or
-// more values, and those values do.
-spec fn are_coarse(peaks: [F64], scale: F64) -> Bool {
-  opaque
-  rising = ties.sorted_and_tied(peaks)
-  tied = ties.sorted_and_tied(ties.repeated(rising))
-  (tied.size > 0 and steps_are_over(rising, scale / 3.0))
-    or (2 * tied.size > peaks.size
-      and tied[0] != tied[tied.size - 1]
-      and steps_are_over(tied, scale / 3.0))
-}
-
-spec fn steps_are_over(rising: [F64], limit: F64) -> Bool {
-  opaque
-  every at in 1..rising.size {
-    rising[at] == rising[at - 1] or rising[at] - rising[at - 1] > limit
-  }
 }
 
 // The mean number of years between episodes. A commoner level would be under the threshold, where
