@@ -3,6 +3,8 @@
 
 pub module
 
+part src/laws
+
 import ./src/answers
 import ./src/episodes { Restated }
 import ./src/evidence
@@ -101,6 +103,14 @@ pub type Analysis {
 
 // The chosen threshold, and what was fitted above it.
 pub fn Analysis.tail(self) -> Tail { @fit.tail }
+
+// The mean number of years between episodes. A commoner level would be under the threshold, where
+// the tail says nothing.
+pub fn Analysis.shortest_period(self) -> F64 {
+  claim identical(result, 1.0 / @tail().episodes_per_year)
+
+  1.0 / @fit.tail.episodes_per_year
+}
 
 // Chooses a threshold and fits the tail above it. The readings may be in any order, and unevenly
 // spaced. An episode ends when more than `quiet_gap` passes with no reading above the threshold.
@@ -208,35 +218,6 @@ pub fn analyze(readings: [Reading], quiet_gap: Duration, options: Options = Opti
   fit = likelihood.fit(Peaks(found).restated, chosen, record_years)
     else panic("the chosen threshold was fitted before")
   Analysis { episodes: found, evidence: weighed, record_years, growth: options.growth, fit }
-}
-
-spec fn is_valid(readings: [Restated], quiet_gap: Duration, options: Options) -> Bool {
-  quiet_gap >= 0s
-    and options.min_episodes >= 3
-    and -0.5 <= options.growth <= 1.0
-    and (every reading in readings { reading.as_read.is_finite() and reading.value.is_finite() })
-    and (if options.record_length is some(length) { length > 0s })
-    and if options.thresholds is some(given) {
-      given.size > 0 and every threshold in given { threshold.is_finite() }
-    }
-}
-
-spec fn criteria_of(readings: [Restated], quiet_gap: Duration, options: Options) -> Criteria {
-  Criteria {
-    quiet_gap,
-    record_length: length_of(readings, options),
-    idle: verdicts.idle_of(readings),
-    min_episodes: options.min_episodes,
-  }
-}
-
-// The record's length is the caller's, or else the time from the earliest reading to the latest.
-spec fn length_of(readings: [Restated], options: Options) -> Duration {
-  opaque
-  if options.record_length is some(given) { return given }
-  earliest = readings.min_by(reading => reading.time) else return 0s
-  latest = readings.max_by(reading => reading.time) else return 0s
-  latest.time - earliest.time
 }
 
 // Returns the level that one episode passes in `years`, on average, and an interval around it.
@@ -362,6 +343,22 @@ pub fn Analysis.capacity_for(
   if checked_unit is some(size) { units.as_bought(exact, ahead, size) } else { exact }
 }
 
+fn check_input(readings: [Restated], quiet_gap: Duration, options: Options) fails Problem {
+  if quiet_gap < 0s { fail :negative_gap }
+  if options.min_episodes < 3 { fail :invalid_min_episodes }
+  if options.record_length is some(length) and length <= 0s { fail :invalid_record_length }
+  if options.thresholds is some(given)
+      and (given.is_empty() or given.any(threshold => not threshold.is_finite())) {
+    fail :invalid_thresholds
+  }
+
+  if not is_valid_growth(options.growth) { fail :invalid_growth }
+  if readings.find_where(reading => not (reading.as_read.is_finite() and reading.value.is_finite()))
+      is some(at) {
+    fail :reading_not_finite(at)
+  }
+}
+
 fn Analysis.outlook(self, horizon: Int, future_growth: F64?) -> Outlook fails PlanProblem {
   Outlook(@fit.tail, horizon, future_growth else @growth)
 }
@@ -378,102 +375,36 @@ fn Analysis.basis(self) -> Basis {
   }
 }
 
+spec fn is_valid(readings: [Restated], quiet_gap: Duration, options: Options) -> Bool {
+  quiet_gap >= 0s
+    and options.min_episodes >= 3
+    and -0.5 <= options.growth <= 1.0
+    and (every reading in readings { reading.as_read.is_finite() and reading.value.is_finite() })
+    and (if options.record_length is some(length) { length > 0s })
+    and if options.thresholds is some(given) {
+      given.size > 0 and every threshold in given { threshold.is_finite() }
+    }
+}
+
+// The criteria as the claims state them, apart from how `analyze` works them out.
+spec fn criteria_of(readings: [Restated], quiet_gap: Duration, options: Options) -> Criteria {
+  Criteria {
+    quiet_gap,
+    record_length: length_of(readings, options),
+    idle: verdicts.idle_of(readings),
+    min_episodes: options.min_episodes,
+  }
+}
+
+// The record's length is the caller's, or else the time from the earliest reading to the latest.
+spec fn length_of(readings: [Restated], options: Options) -> Duration {
+  opaque
+  if options.record_length is some(given) { return given }
+  earliest = readings.min_by(reading => reading.time) else return 0s
+  latest = readings.max_by(reading => reading.time) else return 0s
+  latest.time - earliest.time
+}
+
 spec fn is_valid_plan(horizon: Int, confidence: F64, future_growth: F64) -> Bool {
   1 <= horizon <= 100 and 0.0 < confidence < 1.0 and -0.5 <= future_growth <= 1.0
-}
-
-// The mean number of years between episodes. A commoner level would be under the threshold, where
-// the tail says nothing.
-pub fn Analysis.shortest_period(self) -> F64 {
-  claim identical(result, 1.0 / @tail().episodes_per_year)
-
-  1.0 / @fit.tail.episodes_per_year
-}
-
-pub proof fn rarer_is_never_lower(
-  analysis: Analysis,
-  commoner: F64,
-  rarer: F64,
-  confidences: (F64, F64),
-) {
-  require commoner <= rarer
-
-  claim if analysis.level(commoner, confidences.0) succeeds
-      and analysis.level(rarer, confidences.1) succeeds {
-    analysis.level(commoner, confidences.0).value <= analysis.level(rarer, confidences.1).value
-  }
-
-  tail.rarer_is_never_lower(analysis.fit.tail, commoner, rarer)
-}
-
-pub proof fn a_capacity_keeps_to_its_chance(
-  analysis: Analysis,
-  chance: F64,
-  horizon: Int,
-  confidences: (F64, F64),
-  future_growth: F64?,
-  unit: F64?,
-) {
-  claim if analysis.capacity_for(
-    chance, horizon, confidences.0, future_growth, unit,
-  ) returns capacity
-      and analysis.chance_of_passing(
-        capacity.value, horizon, confidences.1, future_growth,
-      ) returns said {
-    said.value <= chance
-  }
-}
-
-pub proof fn a_smaller_chance_is_never_lower(
-  analysis: Analysis,
-  smaller: F64,
-  larger: F64,
-  horizon: Int,
-  confidences: (F64, F64),
-  future_growth: F64?,
-  unit: F64?,
-) {
-  require smaller <= larger
-
-  claim if analysis.capacity_for(smaller, horizon, confidences.0, future_growth, unit) returns safer
-      and analysis.capacity_for(larger, horizon, confidences.1, future_growth, unit) returns riskier
-      and (if unit is some(size) { units.is_under_limit(safer.value, size) }) {
-    safer.value >= riskier.value
-  }
-
-  if analysis.outlook(horizon, future_growth) returns ahead {
-    outlook.smaller_chance_is_never_lower(ahead, smaller, larger)
-    if smaller > 0.0 and units.checked(unit) returns some(size) {
-      units.smaller_chance_is_never_lower(ahead, smaller, larger, size)
-    }
-  }
-}
-
-pub proof fn periods_are_refused_alike(analysis: Analysis, years: F64, confidence: F64) {
-  require 0.0 < confidence < 1.0
-
-  claim (analysis.level(years, confidence) succeeds) == (analysis.tail().bare_level(years) succeeds)
-  claim if analysis.level(years, confidence) fails :invalid_years {
-    analysis.tail().bare_level(years) fails :invalid_years
-  }
-
-  claim if analysis.level(years, confidence) fails :too_common(shortest) {
-    analysis.tail().bare_level(years) fails :too_common(same) and same == shortest
-  }
-}
-
-fn check_input(readings: [Restated], quiet_gap: Duration, options: Options) fails Problem {
-  if quiet_gap < 0s { fail :negative_gap }
-  if options.min_episodes < 3 { fail :invalid_min_episodes }
-  if options.record_length is some(length) and length <= 0s { fail :invalid_record_length }
-  if options.thresholds is some(given)
-      and (given.is_empty() or given.any(threshold => not threshold.is_finite())) {
-    fail :invalid_thresholds
-  }
-
-  if not is_valid_growth(options.growth) { fail :invalid_growth }
-  if readings.find_where(reading => not (reading.as_read.is_finite() and reading.value.is_finite()))
-      is some(at) {
-    fail :reading_not_finite(at)
-  }
 }
