@@ -18,7 +18,7 @@ Readings, thresholds and levels are all at today's load, which is that of the la
 - **A capacity in units** is a whole number of them, and reads back as its value when it's printed, both but for float error. It's less than one unit from the capacity without a unit. It always goes up, but stays as it is if the next whole number would overflow.
 - **A growth of zero has no effect.** Restating then changes no reading, and so no answer. With no future growth, a plan's E is its horizon over its capacity's return period, but for rounding.
 - **Warnings.** A level, a chance or a capacity warns:
-  - that it's far beyond the record, when it's for more than four record lengths
+  - that it's far beyond the record, when its period is more than four record lengths, or for a plan, when its horizon is or its capacity's return period is in every month
   - of a very heavy tail, exactly when the chosen shape is 0.5 or more
   - that the peaks stop abruptly, exactly when that shape is -0.5 or less, or over a tenth of the chosen peaks as read, and at least three, equal the highest of them but for float error
 

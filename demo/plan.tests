@@ -1,6 +1,6 @@
 import system { FakeLog, FakeStdout }
 
-test "the plan prints the answers that the README shows" {
+test "the plan prints its chance, and then the capacities that the README quotes" {
   var stdout = FakeStdout.new()
   code = with Console = edit stdout, Log = FakeLog.new() { main() }
   printed = stdout.out.utf8_lossy()
